@@ -1,0 +1,34 @@
+// A small workshop for the tests, where a minute costs one zloty.
+//
+// A Mini's screen fits a Maxi and the reverse. Its battery fits a Maxi, but not the reverse. In
+// both, reaching the battery destroys the screen.
+import ./legacy { Catalog, Listing }
+import ./workshop { Workshop }
+
+fn listing(zloty: Int, take parts: List<(Text, List<Text>)>) -> Listing {
+  Listing { price_in_grosze: zloty * 100, parts: Map.of_pairs(parts) }
+}
+
+pub fn catalog() -> Catalog {
+  both: List<Text> = ["Mini", "Maxi"]
+  Map.of_pairs([
+    ("Mini", listing(100, [("screen", both), ("battery", ["Mini"]), ("board", ["Mini"])])),
+    ("Maxi", listing(300, [("screen", both), ("battery", both), ("board", ["Maxi"])])),
+  ])
+}
+
+const teardown = `{"open_minutes": 5, "close_minutes": 10, "parts": {`
+  + `"screen": {"remove_minutes": 1, "fit_minutes": 2},`
+  + `"battery": {"remove_minutes": 3, "fit_minutes": 4, "destroys": ["screen"]},`
+  + `"board": {"remove_minutes": 6, "fit_minutes": 7}}}`
+
+pub fn workshop_json(spares: Str = "") -> Text {
+  models = `{"Mini": ` + teardown + `, "Maxi": ` + teardown + `}`
+  `{"hourly_rate": 60, "models": ` + models + `, "spares": [` + spares + `]}`
+}
+
+pub fn workshop_with(spares: Str = "") -> Workshop {
+  Workshop.read(workshop_json(spares), catalog())
+}
+
+pub const one_spare_screen = `{"model": "Mini", "part": "screen", "price": 40.50, "stock": 1}`
