@@ -2,6 +2,7 @@
 //
 // A Mini's screen fits a Maxi and the reverse. Its battery fits a Maxi, but not the reverse. In
 // both, reaching the battery destroys the screen.
+import ./crate { Crate }
 import ./legacy { Catalog, Listing }
 import ./workshop { Workshop }
 
@@ -32,3 +33,8 @@ pub fn workshop_with(spares: Str = "") -> Workshop {
 }
 
 pub const one_spare_screen = `{"model": "Mini", "part": "screen", "price": 40.50, "stock": 1}`
+
+// Each row is a line of the crate's file, such as "a,Mini,screen+board".
+pub fn crate_of(rows: [Text], spares: Str = "") -> Crate {
+  Crate.read("id,model,broken\n" + rows.join("\n"), workshop_with(spares))
+}

@@ -1,0 +1,59 @@
+// A crate of phones, as read from the CSV file that's filled in when they're tested.
+import csv
+import ./workshop { Mistake, Model, Workshop }
+
+pub data Phone { id: Text, model: Frozen<Model>, broken: List<Text> }
+
+// A crate at the workshop that will deal with it. A phone is known by its position in `phones`.
+pub data Crate { workshop: Workshop, phones: List<Phone> }
+
+// The parts that a repair replaces: the broken ones, and all that are destroyed on the way.
+pub fn Phone.parts_to_replace(self) -> List<Text> {
+  var lost = copy @broken, reached = 0
+  while reached < lost.size {
+    part = @model.parts[lost[reached]]
+    for destroyed in part.destroys { _ = lost.push_unique(destroyed) }
+    reached += 1
+  }
+
+  lost
+}
+
+data Row { id: Text, model: Text, broken: Text }
+
+Row is csv.Csv
+
+pub fn Crate.read(text: Str, take workshop: Workshop) -> Crate {
+  options = csv.RecordOptions { trim_cells: true }
+  rows = csv.decode<Row>(text, csv.guess_separator(text), options) catch e {
+    fail Mistake { message: "{e}" }
+  }
+
+  var phones = List<Phone>(), ids = Set<Text>()
+  for row in rows {
+    if row.id.is_empty() { fail Mistake { message: "a phone has no id" } }
+    if ids.has(row.id) { fail Mistake { message: "{row.id} is listed twice" } }
+    ids.add(row.id)
+    phones.push(phone_of(row, workshop))
+  }
+
+  Crate { workshop, phones }
+}
+
+fn phone_of(row: Row, workshop: Workshop) -> Phone {
+  model = workshop.models.get(row.model)
+    else fail Mistake { message: "{row.id}: the workshop file has no model {row.model}" }
+
+  var broken = List<Text>()
+  for piece in row.broken.split('+') {
+    part = piece.trim()
+    if part.is_empty() { continue }
+    if not model.parts.has(part) {
+      fail Mistake { message: "{row.id}: {row.model} has no {part}" }
+    }
+
+    _ = broken.push_unique(part)
+  }
+
+  Phone { id: row.id, model, broken }
+}

@@ -1,0 +1,33 @@
+import ./fixtures { catalog, crate_of, workshop_json, workshop_with }
+
+test "a phone may have any number of broken parts" {
+  phones = crate_of(["a,Mini,", "b, Maxi ,board + screen+board"]).phones
+  expect phones[0].broken.is_empty()
+  expect phones[1].model.name == "Maxi" and phones[1].broken == ["board", "screen"]
+}
+
+test "a file from a Polish spreadsheet is read" {
+  text = "\u{feff}id;model;broken;uwagi\r\nżółty;Mini;screen;rysa, z tyłu\r\n"
+  expect Crate.read(text, workshop_with()).phones.map(phone => phone.id) == ["żółty"]
+}
+
+test "a mistake names its phone" {
+  expect crate_of(["a,Mini,", "a,Maxi,"]) fails Mistake { message: "a is listed twice" }
+  expect crate_of([",Mini,"]) fails Mistake { message: "a phone has no id" }
+  expect crate_of(["a,Midi,"]) fails Mistake { message: "a: the workshop file has no model Midi" }
+  expect crate_of(["a,Mini,scren"]) fails Mistake { message: "a: Mini has no scren" }
+}
+
+// Each of these would otherwise put a broken phone on sale.
+test "a fault can't be lost to a missing column, a short row or a comma between parts" {
+  text = each("id,model\na,Mini", "id,model,broken\na,Mini", "id,model,broken\na,Mini,screen,board")
+  expect Crate.read(text, workshop_with()) fails Mistake { .. }
+}
+
+test "a repair replaces what it destroys, and what that destroys in turn" {
+  expect crate_of(["a,Mini,screen"]).phones[0].parts_to_replace() == ["screen"]
+
+  source = workshop_json().replace(`"fit_minutes": 7`, `"fit_minutes": 7, "destroys": ["battery"]`)
+  crate = Crate.read("id,model,broken\na,Mini,board", Workshop.read(source, catalog()))
+  expect crate.phones[0].parts_to_replace() == ["board", "battery", "screen"]
+}
