@@ -4,6 +4,7 @@
 // both, reaching the battery destroys the screen.
 import ./crate { Crate }
 import ./legacy { Catalog, Listing }
+import ./plan { Fate, Source }
 import ./workshop { Workshop }
 
 fn listing(zloty: Int, take parts: List<(Text, List<Text>)>) -> Listing {
@@ -35,6 +36,9 @@ pub fn workshop_with(spares: Str = "") -> Workshop {
 pub const one_spare_screen = `{"model": "Mini", "part": "screen", "price": 40.50, "stock": 1}`
 
 // Each row is a line of the crate's file, such as "a,Mini,screen+board".
-pub fn crate_of(rows: [Text], spares: Str = "") -> Crate {
-  Crate.read("id,model,broken\n" + rows.join("\n"), workshop_with(spares))
+pub fn crate_of(rows: [Text], spares: Str = "") -> Frozen<Crate> {
+  Frozen.of(Crate.read("id,model,broken\n" + rows.join("\n"), workshop_with(spares)))
 }
+
+pub fn sell(take sources: List<(Text, Source)>) -> Fate { :sell(Map.of_pairs(sources)) }
+pub fn strip(take receivers: List<(Text, Size)>) -> Fate { :strip(Map.of_pairs(receivers)) }
