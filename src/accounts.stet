@@ -1,0 +1,40 @@
+// What a plan earns. It's worked out from the fates alone, whoever proposed them.
+import ./plan { Fate, Plan, times_bought }
+import ./workshop { Model, Zloty }
+
+pub data Accounts { sales: Zloty, spares: Zloty, minutes: Int, labor: Zloty }
+
+// The crate's own price is left out, since no plan changes it.
+pub fn Accounts.profit(self) -> Zloty { @sales - @spares - @labor }
+
+pub fn Accounts.of(plan: Plan) -> Accounts {
+  workshop = plan.crate.workshop
+  var sales: Zloty = 0, spares: Zloty = 0, minutes = 0
+  for at, fate in plan.fates {
+    model = plan.crate.phones[at].model
+    if fate is :sell(_) { sales += model.price }
+    minutes += bench_minutes(model, fate)
+  }
+
+  for at, spare in workshop.spares {
+    spares += spare.price * times_bought(plan.fates, spare.part, at)
+  }
+
+  labor = workshop.hourly_rate.mul_div(minutes, 60, :half_up)
+    else panic("the ranges of Price and Minutes keep the labor in range")
+  Accounts { sales, spares, minutes, labor }
+}
+
+// A donor isn't closed again, and a phone that needs nothing isn't opened.
+pub fn bench_minutes(model: Model, fate: Fate) -> Int {
+  match fate {
+    :shelve => 0
+    :strip(taken) => model.open_minutes + taken.keys().sum(part => model.parts[part].remove_minutes)
+    :sell(sources) if sources.is_empty() => 0
+    :sell(sources) => {
+      swaps =
+        sources.keys().sum(part => model.parts[part].remove_minutes + model.parts[part].fit_minutes)
+      model.open_minutes + swaps + model.close_minutes
+    }
+  }
+}
