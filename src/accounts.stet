@@ -25,16 +25,18 @@ pub fn Accounts.of(plan: Plan) -> Accounts {
   Accounts { sales, spares, minutes, labor }
 }
 
-// A donor isn't closed again, and a phone that needs nothing isn't opened.
+// A donor isn't closed again.
 pub fn bench_minutes(model: Model, fate: Fate) -> Int {
   match fate {
     :shelve => 0
     :strip(taken) => model.open_minutes + taken.keys().sum(part => model.parts[part].remove_minutes)
-    :sell(sources) if sources.is_empty() => 0
-    :sell(sources) => {
-      swaps =
-        sources.keys().sum(part => model.parts[part].remove_minutes + model.parts[part].fit_minutes)
-      model.open_minutes + swaps + model.close_minutes
-    }
+    :sell(sources) => repair_minutes(model, sources.keys())
   }
+}
+
+// A phone that needs nothing isn't opened.
+pub fn repair_minutes(model: Model, replaced: [Text]) -> Int {
+  if replaced.is_empty() { return 0 }
+  swaps = replaced.sum(part => model.parts[part].remove_minutes + model.parts[part].fit_minutes)
+  model.open_minutes + swaps + model.close_minutes
 }

@@ -1,0 +1,210 @@
+// A plan that's being worked on. Repairs can be added and canceled quickly, since parts and models
+// are numbered here, and the profit is kept up to date.
+import ./accounts { repair_minutes }
+import ./crate { Crate, Phone }
+import ./plan { Fate, Plan, Source }
+import ./workshop { Model, Workshop, Zloty }
+
+// Money in sixtieths of a grosz, so that a minute's labor is exact.
+pub type Worth = Int
+
+fn worth_of(amount: Zloty) -> Worth { amount.units * 60 }
+fn labor_for(minutes: Int, workshop: Workshop) -> Worth { workshop.hourly_rate.units * minutes }
+
+// One part of one model. Its number is its position in the model's parts.
+data Slot {
+  name: Text,
+  removal_cost: Worth,
+  clashes: List<Size>,       // A donor that gives any of these can't also give this one.
+  donor_slots: List<Size?>,  // For each model, its slot whose part fits here.
+  spares: List<Size>,        // Those that fit here, cheapest first.
+}
+
+fn slots_of(model: Model, workshop: Workshop) -> List<Slot> {
+  names = model.parts.keys()
+  spares = workshop.spares
+  model.parts.map((name, part) => Slot {
+    name,
+    removal_cost: labor_for(part.remove_minutes, workshop),
+    clashes: positions_where(names, other => {
+      other == name or part.destroys.has(other) or model.parts[other].destroys.has(name)
+    }),
+    donor_slots: workshop.models.map((_, donor) => {
+      if model.is_fitted_by(name, donor.name) { donor.parts.keys().find(name) } else { none }
+    }),
+    spares: positions_where(
+      spares,
+      spare => spare.part == name and model.is_fitted_by(name, spare.model),
+    ).sorted_by(at => spares[at].price),
+  })
+}
+
+fn positions_where<T>(items: [T], is_wanted: fn(T) -> Bool) -> List<Size> {
+  var positions = List<Size>()
+  for at, item in items {
+    if is_wanted(item) { positions.push(at) }
+  }
+
+  positions
+}
+
+data Gift { slot: Size, receiver: Size }
+
+// One phone of the crate. It never has both sources and gifts.
+data Unit {
+  model: Size,
+  opening_cost: Worth,
+  is_reusable: List<Bool>,        // For each slot, whether its part works and comes out whole.
+  needs: List<Size>,              // The slots that a repair has to fill.
+  margin: Worth,                  // What a repair earns, before the cost of getting its parts.
+  sources: List<Source>? = none,  // If it's to be sold, a source for each need.
+  gifts: List<Gift> = [],
+}
+
+fn unit_of(phone: Phone, workshop: Workshop) -> Unit {
+  model = phone.model
+  replaced = phone.parts_to_replace()
+  Unit {
+    model: workshop.models.keys().find(model.name) else panic("a phone's model is the workshop's"),
+    opening_cost: labor_for(model.open_minutes, workshop),
+    is_reusable: model.parts.map(
+      (name, part) => not phone.broken.has(name) and not part.destroys.has(name)
+    ),
+    needs: positions_where(model.parts.keys(), name => replaced.has(name)),
+    margin: worth_of(model.price) - labor_for(repair_minutes(model, replaced), workshop),
+  }
+}
+
+pub type Draft {
+  pub readonly crate: Frozen<Crate>,
+  pub readonly profit: Worth = 0,
+  slots: List<List<Slot>>,  // For each model.
+  units: List<Unit>,
+  bought: List<Int>,  // For each spare.
+}
+
+// Every phone starts on the shelf.
+pub fn Draft.new(take crate: Frozen<Crate>) -> Draft {
+  workshop = crate.workshop
+  Draft {
+    slots: workshop.models.map((_, model) => slots_of(model, workshop)),
+    units: crate.phones.map(phone => unit_of(phone, workshop)),
+    bought: List.filled(workshop.spares.size, 0),
+    crate,
+  }
+}
+
+// One of the parts that a phone's repair needs. They're numbered from 0.
+pub data Need { phone: Size, number: Size }
+
+fn Draft.slot(self, need: Need) -> read Slot {
+  unit = @units[need.phone]
+  @slots[unit.model][unit.needs[need.number]]
+}
+
+pub fn Draft.part_name(self, need: Need) -> Str { @slot(need).name }
+
+pub fn Draft.is_shelved(self, phone: Size) -> Bool {
+  @units[phone].sources is none and @units[phone].gifts.is_empty()
+}
+
+// What it would cost to get the part from there, or none if it can't be had.
+pub fn Draft.cost(self, need: Need, source: Source) -> Worth? {
+  match source {
+    :donor(at) => {
+      donor = @units[at]
+      if at == need.phone or donor.sources is not none { return none }
+      from = try @slot(need).donor_slots[donor.model]
+      slot = @slots[donor.model][from]
+      if not donor.is_reusable[from] { return none }
+      if donor.gifts.any(gift => slot.clashes.has(gift.slot)) { return none }
+      slot.removal_cost + if donor.gifts.is_empty() { donor.opening_cost } else { 0 }
+    }
+    :spare(at) => {
+      spare = @crate.workshop.spares[at]
+      if spare.stock is some(stock) and @bought[at] >= stock { return none }
+      if @slot(need).spares.has(at) { worth_of(spare.price) } else { none }
+    }
+  }
+}
+
+pub fn Draft.cheapest_spare(self, need: Need) -> Source? {
+  :spare(try @slot(need).spares.first_where(at => @cost(need, :spare(at)) is not none))
+}
+
+// Repairs a shelved phone, asking `choose` for each part. If the phone isn't shelved or a part
+// can't be had, it changes nothing and returns false.
+pub fn Draft.repair(edit self, phone: Size, choose: fn(Draft, Need) -> Source?) -> Bool {
+  if not @is_shelved(phone) { return false }
+
+  var sources = List<Source>()
+  for number in 0..@units[phone].needs.size {
+    need = Need { phone, number }
+    if choose(self, need) is some(source) and @reserve(need, source) {
+      sources.push(source)
+    } else {
+      @release(phone, sources)
+      return false
+    }
+  }
+
+  @units[phone].sources = sources
+  @profit += @units[phone].margin
+  true
+}
+
+// Shelves a phone that was to be sold, and returns its sources. Any other phone is left alone.
+pub fn Draft.cancel(edit self, phone: Size) -> List<Source>? {
+  sources = try @units[phone].sources.take()
+  @release(phone, sources)
+  @profit -= @units[phone].margin
+  sources
+}
+
+fn Draft.reserve(edit self, need: Need, source: Source) -> Bool {
+  cost = @cost(need, source) else return false
+  @profit -= cost
+  match source {
+    :donor(at) => @units[at].gifts.push(@gift(need, at))
+    :spare(at) => @bought[at] += 1
+  }
+
+  true
+}
+
+fn Draft.release(edit self, phone: Size, sources: [Source]) {
+  for number, source in sources {
+    need = Need { phone, number }
+    match source {
+      :donor(at) => {
+        returned = @gift(need, at)
+        @units[at].gifts.retain(gift => gift != returned)
+      }
+      :spare(at) => @bought[at] -= 1
+    }
+
+    @profit += @cost(need, source) else panic("a part that was just released can be had again")
+  }
+}
+
+fn Draft.gift(self, need: Need, donor: Size) -> Gift {
+  slot = @slot(need).donor_slots[@units[donor].model] else panic("a part that has a cost fits")
+  Gift { slot, receiver: need.phone }
+}
+
+pub fn Draft.plan(self) -> Plan {
+  claim identical(result.crate, @crate)
+
+  Plan.checked(@crate, @units.map(unit => unit.fate(@slots[unit.model])))
+    else panic("a draft only takes parts that the rules allow")
+}
+
+fn Unit.fate(self, slots: [Slot]) -> Fate {
+  if @sources is some(sources) {
+    :sell(Map.of_pairs(List.filled_by(sources.size, at => (slots[@needs[at]].name, sources[at]))))
+  } else if @gifts.is_empty() {
+    :shelve
+  } else {
+    :strip(Map.of(@gifts, gift => (slots[gift.slot].name, gift.receiver)))
+  }
+}
