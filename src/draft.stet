@@ -8,7 +8,7 @@ import ./workshop { Model, Workshop, Zloty }
 // Money in sixtieths of a grosz, so that a minute's labor is exact.
 pub type Worth = Int
 
-fn worth_of(amount: Zloty) -> Worth { amount.units * 60 }
+pub fn worth_of(amount: Zloty) -> Worth { amount.units * 60 }
 fn labor_for(minutes: Int, workshop: Workshop) -> Worth { workshop.hourly_rate.units * minutes }
 
 // One part of one model. Its number is its position in the model's parts.
@@ -39,7 +39,7 @@ fn slots_of(model: Model, workshop: Workshop) -> List<Slot> {
   })
 }
 
-fn positions_where<T>(items: [T], is_wanted: fn(T) -> Bool) -> List<Size> {
+pub fn positions_where<T>(items: [T], is_wanted: fn(T) -> Bool) -> List<Size> {
   var positions = List<Size>()
   for at, item in items {
     if is_wanted(item) { positions.push(at) }
@@ -103,9 +103,14 @@ fn Draft.slot(self, need: Need) -> read Slot {
 }
 
 pub fn Draft.part_name(self, need: Need) -> Str { @slot(need).name }
+pub fn Draft.fitting_spares(self, need: Need) -> [Size] { @slot(need).spares }
 
 pub fn Draft.is_shelved(self, phone: Size) -> Bool {
   @units[phone].sources is none and @units[phone].gifts.is_empty()
+}
+
+pub fn Draft.receivers(self, donor: Size) -> List<Size> {
+  @units[donor].gifts.map(gift => gift.receiver)
 }
 
 // What it would cost to get the part from there, or none if it can't be had.
