@@ -1,0 +1,39 @@
+// Decides which plan goes to the bench. It goes by each plan's own accounts, so nothing here relies
+// on the search or on a draft's running profit.
+import ./accounts { Accounts }
+import ./crate { Crate }
+import ./draft { Draft }
+import ./plan { Fate, Plan }
+import ./search
+
+pub type CostedPlan { pub readonly plan: Plan, pub readonly accounts: Accounts }
+  claim @accounts == Accounts.of(@plan)
+
+fn costed(take plan: Plan) -> CostedPlan { CostedPlan { accounts: Accounts.of(plan), plan } }
+
+pub type Choice { pub readonly former: CostedPlan, pub readonly chosen: CostedPlan }
+  claim @chosen.accounts.profit() >= @former.accounts.profit()
+  claim @chosen.accounts.sales >= @chosen.accounts.spares + @chosen.accounts.labor
+
+pub fn choose(old_draft: Draft, rounds: Size) -> Choice {
+  claim identical(result.former.plan, old_draft.plan())
+  claim identical(result.chosen.plan.crate, old_draft.crate)
+
+  former = costed(old_draft.plan())
+  found = costed(search.improve(old_draft, rounds).plan())
+  Choice { chosen: better(better(former, without_repairs(old_draft.crate)), found), former }
+}
+
+// A tie goes to the first.
+fn better(take first: CostedPlan, take second: CostedPlan) -> CostedPlan {
+  if second.accounts.profit() > first.accounts.profit() { second } else { first }
+}
+
+// Sells the phones that work already. A short search may not get this far from a losing old plan.
+fn without_repairs(crate: Frozen<Crate>) -> CostedPlan {
+  fates = crate.phones.map(phone => {
+    if phone.broken.is_empty() { Fate.sell(Map()) } else { Fate.shelve }
+  })
+
+  costed(Plan.checked(crate, fates) else panic("a phone with nothing broken can be sold"))
+}
