@@ -6,14 +6,14 @@ import ./draft { Draft, Need, Worth, positions_where, worth_of }
 import ./plan { Source }
 import ./workshop { Model }
 
-const seed = 1       // It's fixed, so that the same files always give the same plan.
-const max_drawn = 8  // How many phones a round starts from.
+const seed = 1        // It's fixed, so that the same files always give the same plan.
+const max_drawn = 12  // How many phones a round starts from.
 
 // How often the search passes over the obvious choice, since that may not be best for the crate.
-const detour_chance = 0.15
+const detour_chance = 0.08
 
 // The loss that the first rounds typically put up with, as a share of a phone's price.
-const first_temperature = 0.1
+const first_temperature = 0.02
 
 // Returns the best draft that it meets, which may be the one that it's given.
 pub fn improve(take draft: Draft, rounds: Size) -> Draft {
