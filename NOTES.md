@@ -5,7 +5,8 @@
   that's written from the spec's description, and its models, fits and prices are made up.
 - **What does the old plan earn when it can't be carried out as written?** The old module doesn't
   know that parts get destroyed. For now, each part that one of its repairs lacks is bought as the
-  cheapest spare in stock. If there's none, that repair is dropped and costs nothing.
+  cheapest spare in stock. If there's none, that repair is dropped and costs nothing. A technician
+  who took the missing part from another donor might do better, so the printed gain may be generous.
 - **What is the "cheapest handset"?** Phones are bought by the crate, so it's taken to be the one
   that would sell for least.
 
@@ -15,3 +16,20 @@
 3. A phone that's listed for sale has every required part working.
 4. The chosen plan never earns less than the old one, with both costed in the same way.
 5. The chosen plan never loses money at the bench.
+
+## Other rules
+- Profit is sales, less spares and labor. It leaves out the crate's price and tax, and gives no value
+  to shelved phones or to what's left of a donor.
+- A phone is sold, stripped or shelved, and never two of those. A working phone may be stripped if
+  that pays. Otherwise it's sold with no labor.
+- A repair replaces each part that it destroys, and each that's destroyed in replacing those. Its
+  labor is opening, removing and fitting each replaced part, and closing.
+- A donor's labor is opening it once, and removing each part that's used. It loses only what those
+  parts' own `destroys` list.
+- Labor is rounded once for a whole plan, to the nearest grosz, and a half goes up.
+- The old plan's repairs are made in its own order. So if two of them want the same part, or parts
+  that destroy each other, the first gets it. Dropped repairs are listed after the profit.
+- The old plan is kept unless another earns strictly more.
+- An amount is at most 1,000,000 zł and a time at most 10,000 minutes, so that totals can't overflow.
+- An unknown model, part or JSON field is refused, and so is a repeated or empty id. Names have to
+  match the old module's exactly. A crate's extra columns are ignored.

@@ -1,3 +1,67 @@
 # donors
 
-Chooses which broken phones in a crate to strip, and which to repair with their parts.
+Chooses which broken phones in a crate to strip, and which to repair with their parts. It asks the
+old Python module which parts fit, what phones sell for and which donors it would pick. Then it
+searches for a better plan, weighing labor, bought spares and the parts that are destroyed in
+reaching others. It prints bench instructions and both plans' profit.
+
+## Running it
+Building needs Python 3.11 or later and a C compiler. Keep the folder main.foreign beside the program.
+
+    stet build
+    tmp/main examples/workshop.json examples/crate.csv
+
+That prints, in part:
+
+    STRIP
+      P07 (Orzel X), 35 min
+        take the port for P08, at the cost of the screen
+
+    REPAIR AND SELL
+      P08 (Orzel X Pro), 115 min, 1499.99 zł
+        remove the screen, which won't survive
+        remove the broken port
+        fit the port from P07
+        fit a new Orzel X screen
+
+    PROFIT             Old plan  Chosen plan
+      Profit (zł)       1392.49      2037.99
+
+`--rounds N` bounds the search. The default, 500,000, takes about 5 seconds for 1,000 phones, and in
+a trial came within 0.5% of a search twenty times as long. Larger crates gain more from more rounds.
+The plan isn't always the best possible, but the same files and rounds always give the same one.
+
+It exits with 1 if the old module fails, 2 for a mistake in a file or an option, and 3 if the output
+couldn't be written.
+
+## The files
+**The crate** is UTF-8 CSV, with commas or semicolons, and the columns `id`, `model` and `broken`.
+Join broken parts with `+`, as in `board+camera`, and leave the cell empty if the phone works.
+
+**The workshop** is JSON, as in examples/workshop.json, with amounts in złoty.
+- `hourly_rate` is the cost of labor.
+- `models` has the minutes to open and to close each model, and its required `parts`, listed from
+  the outside in. A part has the minutes to remove and to fit it, and `destroys` lists every part
+  that's lost in taking it out. One that never comes out whole lists itself.
+- `spares` are the parts that can be bought. Each fits wherever that `part` of that `model` does.
+  With no `stock`, there are as many as are wanted.
+
+**The old module** is legacy/refurb.py, which is built into the program. **It's a stand-in, with
+made-up models and prices.** To use the real one, put it there, adapt the calls in src/legacy.py and
+build again. The examples, and the tests that call Python, use the stand-in's models.
+
+## What's proved
+**Checked on every run,** for both plans, by a check that's proved to let through no plan that breaks
+these rules. If a plan ever failed it, the program would stop without printing instructions.
+- No part is used twice, no donor is also sold, and no more spares are bought than are in stock.
+- A part only goes into a model that it fits.
+- A phone that's for sale has every required part: none that arrived broken, and none that's
+  destroyed in reaching another, whether in that phone or in its donor.
+
+**Proved:** as the program costs them, the chosen plan never earns less than the old one, and never
+loses money. The search always ends.
+
+**Only tested:** the costing itself, reading the files, calling Python, replaying the old module's
+answer as a plan (NOTES.md says how), and printing. A script follows the printed instructions part
+by part, for up to 20,000 phones, and works out their profit again. How good the search is, is only
+tested too: it earns as much as trying every plan on 1,000 generated crates of up to seven phones.
