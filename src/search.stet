@@ -15,7 +15,7 @@ const detour_chance = 0.08
 // The loss that the first rounds typically put up with, as a share of a phone's price.
 const first_temperature = 0.02
 
-// Returns the best draft that it meets, which may be the one that it's given.
+// Returns the best draft at any checkpoint, or the one that it's given if none is better.
 pub fn improve(take draft: Draft, rounds: Size) -> Draft {
   claim terminates
 
