@@ -1,4 +1,5 @@
 // What a plan earns. It's worked out from the fates alone, whoever proposed them.
+import ./costing
 import ./plan { Fate, Plan, times_bought }
 import ./workshop { Model, Zloty }
 
@@ -12,6 +13,9 @@ pub spec fn is_unopened(fate: Fate) -> Bool {
 }
 
 pub fn Accounts.of(plan: Plan) -> Accounts {
+  claim result.sales.units == costing.sales(plan)
+  claim result.minutes == costing.minutes(plan)
+  claim result.labor.units == costing.labor(plan)
   claim if every fate in plan.fates { is_unopened(fate) } { result.profit() >= 0 }
 
   workshop = plan.crate.workshop
@@ -33,6 +37,8 @@ pub fn Accounts.of(plan: Plan) -> Accounts {
 
 // A donor isn't closed again.
 pub fn bench_minutes(model: Model, fate: Fate) -> Int {
+  claim result == costing.minutes_on(model, fate)
+
   match fate {
     :shelve => 0
     :strip(taken) => model.open_minutes + taken.keys().sum(part => model.parts[part].remove_minutes)

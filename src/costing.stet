@@ -1,0 +1,44 @@
+// What a plan earns, as NOTES.md defines it: phone by phone, in exact grosze. Only claims use these
+// definitions. They call none of the code that they judge, so that one slip can't change both.
+import ./plan { Fate, Plan }
+import ./workshop { Model }
+
+// A shelved phone earns nothing, and nor does what's left of a donor.
+pub spec fn sales(plan: Plan) -> Int {
+  range_list(0, plan.fates.size).sum(at => sale(plan.crate.phones[at].model, plan.fates[at]))
+}
+
+pub spec fn sale(model: Model, fate: Fate) -> Int {
+  if fate is :sell(_) { model.price.units } else { 0 }
+}
+
+// It's rounded once for the whole plan, to the nearest grosz, and a half goes up.
+pub spec fn labor(plan: Plan) -> Int {
+  (plan.crate.workshop.hourly_rate.units * minutes(plan) + 30) / 60
+}
+
+pub spec fn minutes(plan: Plan) -> Int {
+  range_list(0, plan.fates.size).sum(at => minutes_on(plan.crate.phones[at].model, plan.fates[at]))
+}
+
+pub spec fn minutes_on(model: Model, fate: Fate) -> Int {
+  claim result >= 0
+
+  match fate {
+    :shelve => 0
+    :strip(taken) => model.open_minutes + removing(model, taken.keys())
+    :sell(sources) if sources.is_empty() => 0
+    :sell(sources) => model.open_minutes
+      + removing(model, sources.keys())
+      + fitting(model, sources.keys())
+      + model.close_minutes
+  }
+}
+
+spec fn removing(model: Model, names: [Text]) -> Int {
+  names.sum(name => if model.parts.get(name) is some(part) { part.remove_minutes } else { 0 })
+}
+
+spec fn fitting(model: Model, names: [Text]) -> Int {
+  names.sum(name => if model.parts.get(name) is some(part) { part.fit_minutes } else { 0 })
+}
