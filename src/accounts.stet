@@ -1,7 +1,9 @@
 // What a plan earns. It's worked out from the fates alone, whoever proposed them.
+part proofs/purchases
+
 import ./costing
-import ./plan { Fate, Plan, times_bought }
-import ./workshop { Model, Zloty }
+import ./plan { Fate, Plan, Source, times_bought }
+import ./workshop { Model, Spare, Zloty }
 
 pub data Accounts { sales: Zloty, spares: Zloty, minutes: Int, labor: Zloty }
 
@@ -14,6 +16,7 @@ pub spec fn is_unopened(fate: Fate) -> Bool {
 
 pub fn Accounts.of(plan: Plan) -> Accounts {
   claim result.sales.units == costing.sales(plan)
+  claim result.spares.units == costing.spares(plan) by { purchases_are_what_is_fitted(plan) }
   claim result.minutes == costing.minutes(plan)
   claim result.labor.units == costing.labor(plan)
   claim if every fate in plan.fates { is_unopened(fate) } { result.profit() >= 0 }
@@ -27,6 +30,9 @@ pub fn Accounts.of(plan: Plan) -> Accounts {
   }
 
   for at, spare in workshop.spares {
+    invariant spares.units
+      == range_list(0, at).sum(each => order_total(workshop.spares, plan.fates, each))
+
     spares += spare.price * times_bought(plan.fates, spare.part, at)
   }
 

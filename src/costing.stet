@@ -1,7 +1,9 @@
 // What a plan earns, as NOTES.md defines it: phone by phone, in exact grosze. Only claims use these
 // definitions. They call none of the code that they judge, so that one slip can't change both.
-import ./plan { Fate, Plan }
-import ./workshop { Model }
+import ./plan { Fate, Plan, Source }
+import ./workshop { Model, Spare }
+
+pub spec fn profit(plan: Plan) -> Int { sales(plan) - spares(plan) - labor(plan) }
 
 // A shelved phone earns nothing, and nor does what's left of a donor.
 pub spec fn sales(plan: Plan) -> Int {
@@ -10,6 +12,20 @@ pub spec fn sales(plan: Plan) -> Int {
 
 pub spec fn sale(model: Model, fate: Fate) -> Int {
   if fate is :sell(_) { model.price.units } else { 0 }
+}
+
+// Each new part that's fitted is paid for, and no other.
+pub spec fn spares(plan: Plan) -> Int {
+  plan.fates.sum(fate => spent_on_phone(plan.crate.workshop.spares, fate))
+}
+
+pub spec fn spent_on_phone(offered: [Spare], fate: Fate) -> Int {
+  :sell(sources) = fate else return 0
+  sources.entry_list().sum(entry => spent_on_part(offered, entry.value))
+}
+
+pub spec fn spent_on_part(offered: [Spare], source: Source) -> Int {
+  if source is :spare(at) and at < offered.size { offered[at].price.units } else { 0 }
 }
 
 // It's rounded once for the whole plan, to the nearest grosz, and a half goes up.
