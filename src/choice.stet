@@ -1,6 +1,7 @@
 // Decides which plan goes to the bench. It goes by each plan's own accounts, so nothing here relies
 // on the search or on a draft's running profit.
 import ./accounts { Accounts }
+import ./costing
 import ./crate { Crate }
 import ./draft { Draft }
 import ./plan { Fate, Plan }
@@ -8,20 +9,32 @@ import ./search
 
 pub type CostedPlan { pub readonly plan: Plan, pub readonly accounts: Accounts }
   claim @accounts == Accounts.of(@plan)
+  claim @accounts.profit().units == costing.profit(@plan)
 
 fn costed(take plan: Plan) -> CostedPlan { CostedPlan { accounts: Accounts.of(plan), plan } }
 
 pub type Choice { pub readonly former: CostedPlan, pub readonly chosen: CostedPlan }
   claim @chosen.accounts.profit() >= @former.accounts.profit()
   claim @chosen.accounts.sales >= @chosen.accounts.spares + @chosen.accounts.labor
+  // The same goes for what the plans really earn, whatever their accounts say.
+  claim costing.profit(@chosen.plan) >= max(costing.profit(@former.plan), 0)
 
 pub fn choose(old_draft: Draft, rounds: Size) -> Choice {
   claim identical(result.former.plan, old_draft.plan())
   claim identical(result.chosen.plan.crate, old_draft.crate)
+  claim identical(result.chosen.plan, result.former.plan)
+    or costing.profit(result.chosen.plan) > costing.profit(result.former.plan)
+
+  // The shop would never do better to sell the phones that work and leave the rest alone.
+  claim costing.profit(result.chosen.plan) >= sales_without_repairs(old_draft.crate)
 
   former = costed(old_draft.plan())
   found = costed(search.improve(old_draft, rounds).plan())
   Choice { chosen: better(better(former, without_repairs(old_draft.crate)), found), former }
+}
+
+spec fn sales_without_repairs(crate: Crate) -> Int {
+  crate.phones.sum(phone => if phone.broken.is_empty() { phone.model.price.units } else { 0 })
 }
 
 // A tie goes to the first.
@@ -31,6 +44,8 @@ fn better(take first: CostedPlan, take second: CostedPlan) -> CostedPlan {
 
 // Sells the phones that work already. A short search may not get this far from a losing old plan.
 fn without_repairs(crate: Frozen<Crate>) -> CostedPlan {
+  claim costing.profit(result.plan) == sales_without_repairs(crate)
+
   fates = crate.phones.map(phone => {
     if phone.broken.is_empty() { Fate.sell(Map()) } else { Fate.shelve }
   })
