@@ -1,5 +1,5 @@
 // What happens to each phone in a crate. Anything may propose fates, but they only become a Plan
-// by passing the check here, which is proved to enforce the three rules below.
+// by passing the check here, which is proved to pass just those that keep the rules below.
 import ./crate { Crate, Phone }
 
 // Where a part comes from: a position among the crate's phones, or among the workshop's spares.
@@ -15,6 +15,7 @@ pub type Plan { pub readonly crate: Frozen<Crate>, pub readonly fates: List<Fate
   claim uses_donor_parts_once(@fates) and stays_within_stock(@crate, @fates)
   claim every_part_fits(@crate, @fates)
   claim sells_only_working_phones(@crate, @fates)
+  claim takes_only_what_is_fitted(@fates) and replaces_only_required_parts(@crate, @fates)
 
 // A donor's part goes into one phone, and the donor isn't sold as if it still had it.
 spec fn uses_donor_parts_once(fates: [Fate]) -> Bool {
@@ -81,8 +82,40 @@ spec fn still_works<T>(phone: Phone, part: Text, removed: Map<Text, T>) -> Bool 
     }
 }
 
-// Returns none if the fates break a rule, or if a donor and its receiver disagree.
+// Each part that's taken from a donor goes into the phone that it's taken for.
+spec fn takes_only_what_is_fitted(fates: [Fate]) -> Bool {
+  every at, fate in fates {
+    if fate is :strip(taken) {
+      every part, receiver in taken {
+        fates.get(receiver) is some(:sell(sources))
+          and sources.get(part) is some(:donor(from))
+          and from == at
+      }
+    }
+  }
+}
+
+spec fn replaces_only_required_parts(crate: Crate, fates: [Fate]) -> Bool {
+  every at, phone in crate.phones {
+    if fates.get(at) is some(:sell(sources)) {
+      every part, _ in sources { phone.model.parts.has(part) }
+    }
+  }
+}
+
+spec fn keeps_the_rules(crate: Crate, fates: [Fate]) -> Bool {
+  fates.size == crate.phones.size
+    and uses_donor_parts_once(fates)
+    and stays_within_stock(crate, fates)
+    and every_part_fits(crate, fates)
+    and sells_only_working_phones(crate, fates)
+    and takes_only_what_is_fitted(fates)
+    and replaces_only_required_parts(crate, fates)
+}
+
+// Returns none if the fates break a rule.
 pub fn Plan.checked(take crate: Frozen<Crate>, take fates: List<Fate>) -> Plan? {
+  claim if keeps_the_rules(old crate, old fates) { result is not none }
   claim if result is some(plan) {
     identical(plan.crate, old crate) and identical(plan.fates, old fates)
   }
