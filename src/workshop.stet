@@ -1,7 +1,7 @@
 // All that's known before a crate arrives. The old module gives the fits and the prices, and the
 // workshop file adds labor, spares and the parts that are destroyed in reaching others.
 import json { Json }
-import ./legacy { Catalog }
+import ./legacy { Catalog, Listing }
 
 pub type Zloty = Decimal(2)
 
@@ -47,7 +47,26 @@ WorkshopFile is Json
 // A mistake in one of the user's files.
 pub data Mistake { message: Text }
 
+// The model has the price, the required parts and the fits that the old module gives, and no
+// others.
+spec fn is_as_listed(model: Model, listing: Listing) -> Bool {
+  model.price.units == listing.price_in_grosze
+    and every part, _ in model.parts { listing.parts.has(part) }
+    and every part, from_models in listing.parts {
+      model.parts.has(part) and every from in from_models { model.accepts.has((part, from)) }
+    }
+    and every fit in model.accepts {
+      listing.parts.get(fit.0) is some(from_models) and from_models.has(fit.1)
+    }
+}
+
 pub fn Workshop.read(source: [u8], catalog: Catalog) -> Workshop {
+  claim if succeeds {
+    every name, model in result.models {
+      model.name == name and catalog.get(name) is some(listing) and is_as_listed(model, listing)
+    }
+  }
+
   file = json.decode_strict<WorkshopFile>(source) catch e { fail Mistake { message: "{e}" } }
   var models = Map<Text, Frozen<Model>>()
   for name, teardown in file.models { models[name] = Frozen.of(model_of(name, teardown, catalog)) }
@@ -62,6 +81,10 @@ pub fn Workshop.read(source: [u8], catalog: Catalog) -> Workshop {
 }
 
 fn model_of(name: Str, teardown: Teardown, catalog: Catalog) -> Model {
+  claim if succeeds {
+    result.name == name and catalog.get(name) is some(listing) and is_as_listed(result, listing)
+  }
+
   listing = catalog.get(name) else fail Mistake { message: "the old module knows no {name}" }
   price = Price.of(Zloty.units(listing.price_in_grosze))
     else fail Mistake { message: "{name}: the old module's price is out of range" }
