@@ -7,6 +7,10 @@
   know that parts get destroyed. For now, each part that one of its repairs lacks is bought as the
   cheapest spare in stock. If there's none, that repair is dropped and costs nothing. A technician
   who took the missing part from another donor might do better, so the printed gain may be generous.
+- **Which part would a technician take, if one old repair asks a donor for two and one destroys the
+  other?** For now it's the outer part. With the example workshop, `A,Orzel X,back` and
+  `B,Orzel X,battery+coil`, A gives its coil, no battery is on sale, and B is dropped. Taking the
+  battery and buying a coil would finish B, and cut the printed gain from 977.25 zł to 138.75 zł.
 - **What is the "cheapest handset"?** Phones are bought by the crate, so it's taken to be the one
   that would sell for least.
 
@@ -29,6 +33,12 @@
 - Labor is rounded once for a whole plan, to the nearest grosz, and a half goes up.
 - The old plan's repairs are made in its own order. So if two of them want the same part, or parts
   that destroy each other, the first gets it. Dropped repairs are listed after the profit.
+- Within one old repair, parts are found from the outside in, as the workshop file lists them for
+  the phone that's repaired. So if it asks one donor for two parts, and either destroys the other,
+  the outer part gets the donor. The inner one is bought, or else the repair is dropped.
+- Of two spares at the same price, the old plan buys the one that's listed first.
+- A dropped repair leaves its donors and spares free for later ones. An old repair is also dropped
+  if an earlier one has already sold or stripped its phone.
 - The old plan is kept unless another earns strictly more.
 - An amount is at most 1,000,000 zł and a time at most 10,000 minutes, so that totals can't overflow.
 - An unknown model, part or JSON field is refused, and so is a repeated or empty id. Names have to

@@ -27,6 +27,13 @@ test "the cheapest handset is saved when a dearer one makes a better donor" {
   expect text.contains("Profit (zł)        178.75       332.50")
 }
 
+test "the old plan takes a donor's coil before the battery beneath it, and so drops the repair" {
+  expect run_on("A,Orzel X,back\nB,Orzel X,battery+coil") == 0
+  text = Stdout.out.utf8_lossy()
+  expect text.contains("Profit (zł)          0.00       977.25")
+  expect text.ends_with("LEFT OUT OF THE OLD PLAN, FOR LACK OF A PART\n  B\n")
+}
+
 test "a mistake names its file" {
   expect run_on("a,Wrobel 3,coil") == 2 and complained("crate.csv: a: Wrobel 3 has no coil")
 }

@@ -31,6 +31,27 @@ test "a part that's promised twice goes to the first repair" {
     == ["b"]
 }
 
+// Reaching a's battery destroys its screen. The order in which they're asked for doesn't matter.
+fn asks_for_both() -> OldRepair {
+  (first, second) = each(("screen", "battery"), ("battery", "screen"))
+  OldRepair { id: "b", donors: Map.of_pairs([(first, "a"), (second, "a")]) }
+}
+
+test "when one repair asks a donor for parts that clash, it gets the outer and buys the inner" {
+  spares = one_spare_screen + `, {"model": "Mini", "part": "battery", "price": 90}`
+  crate = crate_of(["a,Mini,board", "b,Mini,battery+screen"], spares)
+  expect OldPlan.replay(crate, [asks_for_both()]).draft.plan().fates
+    == [strip([("screen", 1)]), sell([("screen", :donor(0)), ("battery", :spare(1))])]
+}
+
+test "if only the outer part is on sale, that repair is dropped and the next can use its donor" {
+  crate = crate_of(["a,Mini,board", "b,Mini,battery+screen", "c,Mini,battery"], one_spare_screen)
+  replayed = OldPlan.replay(crate, [asks_for_both(), repair("c", "battery", "a")])
+  expect replayed.dropped == ["b"]
+  expect replayed.draft.plan().fates
+    == [strip([("battery", 2)]), :shelve, sell([("screen", :spare(0)), ("battery", :donor(0))])]
+}
+
 test "a phone that isn't in the crate is a failure" {
   wrong = each(repair("x", "screen", "a"), repair("a", "screen", "x"))
   expect OldPlan.replay(crate_of(["a,Mini,screen"]), [wrong]) fails UnknownPhone { id: "x" }
