@@ -22,7 +22,7 @@ pub fn best_profit_in_grosze(crate: Crate) -> Int {
   best
 }
 
-fn is_lost(phone: Phone, part: Text, depth: Int) -> Bool {
+pub fn is_lost(phone: Phone, part: Text, depth: Int) -> Bool {
   if phone.broken.has(part) { return true }
   depth > 0
     and phone.model.parts.any(
@@ -56,7 +56,7 @@ fn best_filling(crate: Crate, is_sold: [Bool], gaps: [(Size, Text)], done: List<
     .max()
 }
 
-fn can_give(donor: Phone, taken: List<Text>, part: Text) -> Bool {
+pub fn can_give(donor: Phone, taken: List<Text>, part: Text) -> Bool {
   if taken.has(part) or donor.broken.has(part) or not donor.model.parts.has(part) { return false }
   wanted = taken + [part]
   wanted.all(reached => wanted.all(each => not donor.model.parts[reached].destroys.has(each)))

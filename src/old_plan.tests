@@ -1,4 +1,7 @@
+import random { Rng }
 import ./fixtures { crate_of, one_spare_screen, sell, strip }
+import ./plain_replay { plain_replay }
+import ./random_crates { random_crate }
 
 fn repair(id: Str, part: Str, donor: Str) -> OldRepair {
   OldRepair { id, donors: Map.of_pairs([(part, donor)]) }
@@ -55,4 +58,34 @@ test "if only the outer part is on sale, that repair is dropped and the next can
 test "a phone that isn't in the crate is a failure" {
   wrong = each(repair("x", "screen", "a"), repair("a", "screen", "x"))
   expect OldPlan.replay(crate_of(["a,Mini,screen"]), [wrong]) fails UnknownPhone { id: "x" }
+}
+
+test "of two spares at the same price, the one that's listed first is bought" {
+  spares = `{"model": "Maxi", "part": "screen", "price": 40.50},` + one_spare_screen
+  crate = crate_of(["a,Mini,board", "b,Mini,battery"], spares)
+  expect OldPlan.replay(crate, [repair("b", "battery", "a")]).draft.plan().fates[1]
+    == sell([("screen", :spare(0)), ("battery", :donor(0))])
+}
+
+// The real module may be less careful than its stand-in. So a repair may leave out a part, ask for
+// one that it doesn't need, or name any donor, though it's usually one of the first three phones.
+fn random_repair(crate: Crate, edit rng: Rng) -> OldRepair {
+  phone = crate.phones[rng.below(crate.phones.size)]
+  asked = phone.model.parts.keys().filter(_ => rng.chance(0.9))
+  donors = Map.of(rng.sample(asked, asked.size), part => {
+    among = if rng.chance(0.8) { 3 } else { crate.phones.size }
+    (part, crate.phones[rng.below(among)].id)
+  })
+
+  OldRepair { id: phone.id, donors }
+}
+
+test "whatever the old module answers, the replay makes and drops what a plain one does" {
+  seed = each(0..2_000)
+  crate = random_crate(seed, 3 + seed % 10)
+  var rng = random.stream(seed, 1)
+  repairs = List.filled_by(crate.phones.size, _ => random_repair(crate, edit rng))
+
+  replayed = OldPlan.replay(crate, repairs)
+  expect (replayed.draft.plan().fates, replayed.dropped) == plain_replay(crate, repairs)
 }

@@ -1,0 +1,71 @@
+// The old plan as NOTES.md describes it, worked out slowly and by name. This calls none of the
+// program's code.
+import ./crate { Crate, Phone }
+import ./exhaustive { can_give, is_lost }
+import ./legacy { OldRepair }
+import ./plan { Fate, Source }
+
+// Returns each phone's fate, and the ids of the repairs that are dropped.
+pub fn plain_replay(crate: Crate, repairs: [OldRepair]) -> (List<Fate>, List<Text>) {
+  var fates = List.filled(crate.phones.size, Fate.shelve), dropped = List<Text>()
+  for repair in repairs {
+    match after_repair(crate, fates, repair) {
+      some(next) => fates = next
+      none => dropped.push(repair.id)
+    }
+  }
+
+  (fates, dropped)
+}
+
+fn position_of(crate: Crate, id: Str) -> Size {
+  crate.phones.find_where(phone => phone.id == id) else panic("the repairs name the crate's phones")
+}
+
+fn after_repair(crate: Crate, take fates: List<Fate>, repair: OldRepair) -> List<Fate>? {
+  at = position_of(crate, repair.id)
+  phone = crate.phones[at]
+  if fates[at] is not :shelve { return none }
+
+  var sources = Map<Text, Source>()
+  for part, _ in phone.model.parts {
+    if not is_lost(phone, part, phone.model.parts.size) { continue }
+    if repair.donors.get(part).map(id => position_of(crate, id)) is some(donor)
+        and donor != at
+        and phone.model.accepts.has((part, crate.phones[donor].model.name))
+        and after_giving(crate.phones[donor], fates[donor], part, at) is some(stripped) {
+      fates[donor] = stripped
+      sources[part] = :donor(donor)
+    } else {
+      sources[part] = :spare(try cheapest_in_stock(crate, fates, phone, part))
+    }
+  }
+
+  fates[at] = :sell(sources)
+  fates
+}
+
+fn after_giving(donor: Phone, fate: Fate, part: Text, receiver: Size) -> Fate? {
+  var taken = match fate {
+    :shelve => Map<Text, Size>()
+    :strip(already) => copy already
+    :sell(_) => return none
+  }
+
+  if not can_give(donor, taken.keys(), part) { return none }
+  taken[part] = receiver
+  :strip(taken)
+}
+
+fn cheapest_in_stock(crate: Crate, fates: [Fate], phone: Phone, part: Text) -> Size? {
+  spares = crate.workshop.spares
+  var cheapest: Size? = none
+  for at, spare in spares {
+    bought = fates.count(fate => fate is :sell(sources) and sources.values().has(:spare(at)))
+    fits = spare.part == part and phone.model.accepts.has((part, spare.model))
+    is_beaten = cheapest is some(best) and spares[best].price <= spare.price
+    if fits and spare.stock != bought and not is_beaten { cheapest = at }
+  }
+
+  cheapest
+}
