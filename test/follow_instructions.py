@@ -1,79 +1,41 @@
 #!/usr/bin/env python3
 """Follows the built program's printed instructions, part by part, as a technician would.
 
-The proofs stop at the plan. This checks the rules and the profit against the text that people read,
-and asks the old module directly what fits.
+The proofs stop at the plan. This checks the rules and the accounts against the text that people
+read, and asks the old module directly what fits.
 """
 
-import csv
-import json
-import math
 import os
 import random
 import re
 import subprocess
 import sys
-from collections import Counter
 from fractions import Fraction
 from pathlib import Path
 
-ROOT = Path(__file__).resolve().parent.parent
 sys.dont_write_bytecode = True
-sys.path.insert(0, str(ROOT / "legacy"))
-import refurb
+from bench import Bench
+from shop import ROOT, Shop, refurb
+
+REPORT = re.compile(
+    r"(?P<instructions>.*)^PROFIT +Old plan +Chosen plan\n(?P<table>.*?)\n\n(?P<verdict>[^\n]*)\n"
+    r"(?:\nLEFT OUT OF THE OLD PLAN, FOR LACK OF A PART\n  (?P<dropped>[^\n]+)\n)?",
+    re.DOTALL | re.MULTILINE,
+)
 
 
-class Bench:
-    def __init__(self, workshop_file, crate_file):
-        self.workshop = json.loads(workshop_file.read_text(), parse_float=Fraction)
-        rows = list(csv.DictReader(crate_file.read_text().splitlines()))
-        self.models = {row["id"]: row["model"] for row in rows}
-        self.working = {
-            row["id"]: set(refurb.required_parts(row["model"])) - set(row["broken"].split("+"))
-            for row in rows
-        }
-        self.tray = Counter()  # Loose parts, by name and by their donor or their model.
-        self.cash = self.minutes = 0
+def read_sections(instructions):
+    sections = {}
+    for section in instructions.split("\n\n")[:-1]:
+        title, *entries = re.split(r"\n  (?! )", section)
+        assert entries and title not in sections, title
+        sections[title] = [entry.split("\n    ") for entry in entries]
+    return sections
 
-    def buy(self, line):
-        count, model, part, price = re.fullmatch(r"(\d+) x (.+) (\w+) at (\S+) zł", line).groups()
-        [spare] = [s for s in self.workshop["spares"] if (s["model"], s["part"]) == (model, part)]
-        assert int(count) <= spare.get("stock", math.inf) and Fraction(price) == spare["price"], line
-        self.tray[part, model] += int(count)
-        self.cash -= int(count) * spare["price"]
 
-    def work_on(self, phone, steps, is_sold):
-        model = self.models[phone]
-        teardown = self.workshop["models"][model]
-        working = self.working.pop(phone)
-        for step in steps:
-            if found := re.fullmatch(r"fit the (\w+) from (\S+)", step):
-                self.fit(model, working, found[1], found[2], self.models[found[2]])
-            elif found := re.fullmatch(r"fit a new (.+) (\w+)", step):
-                self.fit(model, working, found[2], found[1], found[1])
-            else:
-                verb, part = re.match(r"(take|remove) the (?:broken )?(\w+)", step).groups()
-                working -= set(teardown["parts"][part].get("destroys", []))
-                if verb == "take" and part in working:
-                    self.tray[part, phone] += 1
-                working.discard(part)
-                self.minutes += teardown["parts"][part]["remove_minutes"]
-        if steps:
-            self.minutes += teardown["open_minutes"] + (teardown["close_minutes"] if is_sold else 0)
-        if is_sold:
-            assert working == set(refurb.required_parts(model)), f"{phone} is sold broken"
-            self.cash += Fraction(str(refurb.PRICES[model]))
-
-    def fit(self, model, working, part, origin, from_model):
-        assert self.tray[part, origin] > 0, f"there's no working {part} from {origin}"
-        assert refurb.fits(part, from_model, model), f"a {from_model} {part} doesn't fit a {model}"
-        self.tray[part, origin] -= 1
-        working.add(part)
-        self.minutes += self.workshop["models"][model]["parts"][part]["fit_minutes"]
-
-    def profit(self):
-        grosze = Fraction(self.workshop["hourly_rate"]) * 100 * self.minutes / 60
-        return self.cash - Fraction(math.floor(grosze + Fraction(1, 2)), 100)
+def read_columns(table):
+    rows = [line.strip().rsplit(maxsplit=2) for line in table.splitlines()]
+    return [{row[0]: Fraction(row[column]) for row in rows} for column in (1, 2)]
 
 
 def follow(workshop_file, crate_file, *options):
@@ -82,20 +44,20 @@ def follow(workshop_file, crate_file, *options):
     text = subprocess.check_output(command, encoding="utf-8")
     assert text == subprocess.check_output(command, encoding="utf-8"), "two runs differ"
 
-    bench = Bench(workshop_file, crate_file)
-    for section in text.split("\n\n"):
-        title, *entries = re.split(r"\n  (?! )", section)
-        for entry in entries:
-            heading, *steps = entry.split("\n    ")
-            if title == "BUY":
-                bench.buy(heading)
-            elif title in ("STRIP", "REPAIR AND SELL", "SELL AS IS", "SHELVE"):
-                bench.work_on(heading.split()[0], steps, is_sold="SELL" in title)
-    assert not bench.working, "some phones aren't mentioned"
-    assert bench.tray.total() == 0, "some parts are left over"
+    shop = Shop(workshop_file, crate_file)
+    report = REPORT.fullmatch(text)
+    old_column, chosen_column = read_columns(report["table"])
+    followed = shop.column(Bench(shop).follow(read_sections(report["instructions"])))
+    assert chosen_column == followed, (chosen_column, followed)
 
-    old, chosen = map(Fraction, re.search(r"Profit \(zł\) +(\S+) +(\S+)", text).groups())
-    assert chosen == bench.profit() >= max(old, 0), (old, chosen, bench.profit())
+    old, chosen = old_column["Profit (zł)"], chosen_column["Profit (zł)"]
+    assert chosen >= max(old, 0), (old, chosen)
+    if chosen > old:
+        gain = re.fullmatch(r"The chosen plan earns (\S+) zł more\.", report["verdict"])[1]
+        assert Fraction(gain) == chosen - old, report["verdict"]
+    else:
+        assert report["verdict"] == "The search found nothing better, so the old plan is kept."
+        assert chosen_column == old_column, (chosen_column, old_column)
     return old, chosen
 
 

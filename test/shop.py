@@ -1,0 +1,82 @@
+"""The two input files and the shop's rules, as README.md and NOTES.md give them."""
+
+import csv
+import json
+import math
+import sys
+from dataclasses import dataclass
+from fractions import Fraction
+from pathlib import Path
+
+ROOT = Path(__file__).resolve().parent.parent
+sys.path.insert(0, str(ROOT / "legacy"))
+import refurb
+
+
+@dataclass
+class Tally:
+    sold: int = 0
+    stripped: int = 0
+    minutes: int = 0
+    sales: Fraction = 0
+    spares: Fraction = 0
+
+
+class Shop:
+    """A phone is known by its id."""
+
+    def __init__(self, workshop_file, crate_file):
+        workshop = json.loads(workshop_file.read_text(), parse_float=Fraction)
+        rows = list(csv.DictReader(crate_file.read_text().splitlines()))
+        self.hourly_rate = Fraction(workshop["hourly_rate"])
+        self.spares = workshop["spares"]
+        self.models = {row["id"]: row["model"] for row in rows}
+        self.broken = {row["id"]: row["broken"].replace("+", " ").split() for row in rows}
+        self.teardowns = {row["id"]: workshop["models"][row["model"]] for row in rows}
+
+    def price(self, phone):
+        return Fraction(str(refurb.PRICES[self.models[phone]]))
+
+    def working(self, phone):
+        return set(refurb.required_parts(self.models[phone])) - set(self.broken[phone])
+
+    def outside_in(self, phone, parts):
+        return [part for part in self.teardowns[phone]["parts"] if part in parts]
+
+    def destroyed(self, phone, removed):
+        parts = self.teardowns[phone]["parts"]
+        return {lost for part in removed for lost in parts[part].get("destroys", [])}
+
+    def to_replace(self, phone):
+        lost = set(self.broken[phone])
+        while more := self.destroyed(phone, lost) - lost:
+            lost |= more
+        return self.outside_in(phone, lost)
+
+    def can_give(self, donor, taken):
+        whole = self.working(donor) - self.destroyed(donor, taken)
+        return len(set(taken)) == len(taken) and set(taken) <= whole
+
+    def strip_minutes(self, donor, taken):
+        teardown = self.teardowns[donor]
+        removing = sum(teardown["parts"][part]["remove_minutes"] for part in taken)
+        return teardown["open_minutes"] + removing
+
+    def repair_minutes(self, phone, replaced):
+        teardown = self.teardowns[phone]
+        fitting = sum(teardown["parts"][part]["fit_minutes"] for part in replaced)
+        return self.strip_minutes(phone, replaced) + fitting + teardown["close_minutes"]
+
+    def column(self, tally):
+        """What the profit table should say of a plan, row by row."""
+        grosze = self.hourly_rate * 100 * tally.minutes / 60
+        labor = Fraction(math.floor(grosze + Fraction(1, 2)), 100)
+        return {
+            "Phones sold": tally.sold,
+            "Phones stripped": tally.stripped,
+            "Bench minutes": tally.minutes,
+            "Sales (zł)": tally.sales,
+            "Spares (zł)": tally.spares,
+            "Labor (zł)": labor,
+            "Profit (zł)": tally.sales - tally.spares - labor,
+        }
