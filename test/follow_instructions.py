@@ -2,7 +2,7 @@
 """Follows the built program's printed instructions, part by part, as a technician would.
 
 The proofs stop at the plan. This checks the rules and the accounts against the text that people
-read, and asks the old module directly what fits.
+read, and asks the old module directly what fits and which donors it would choose.
 """
 
 import os
@@ -14,6 +14,7 @@ from fractions import Fraction
 from pathlib import Path
 
 sys.dont_write_bytecode = True
+import old_plan
 from bench import Bench
 from shop import ROOT, Shop, refurb
 
@@ -50,6 +51,10 @@ def follow(workshop_file, crate_file, *options):
     followed = shop.column(Bench(shop).follow(read_sections(report["instructions"])))
     assert chosen_column == followed, (chosen_column, followed)
 
+    old_tally, dropped = old_plan.replay(shop)
+    assert old_column == shop.column(old_tally), (old_column, shop.column(old_tally))
+    assert (report["dropped"] or "") == ", ".join(dropped), (report["dropped"], dropped)
+
     old, chosen = old_column["Profit (zł)"], chosen_column["Profit (zł)"]
     assert chosen >= max(old, 0), (old, chosen)
     if chosen > old:
@@ -75,7 +80,7 @@ def random_crate(size):
 example = ROOT / "examples/workshop.json"
 assert follow(example, ROOT / "examples/crate.csv") == (Fraction("1392.49"), Fraction("2037.99"))
 
-# With no rounds, the instructions are usually the old plan's, so its profit gets checked too.
+# With no rounds, the instructions are usually the old plan's, so those get followed too.
 for size in range(0, 40, 3):
     for rounds in ("0", "5000"):
         follow(example, random_crate(size), "--rounds", rounds)
