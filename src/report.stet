@@ -66,7 +66,7 @@ fn purchases(plan: Plan) -> List<Text> {
 fn strip_steps(crate: Crate, donor: Phone, taken: Map<Text, Size>) -> List<Text> {
   donor.model.parts.filter_map((name, part) => {
     step = "  take the {name} for {crate.phones[try taken.get(name)].id}"
-    lost = part.destroys.filter(each => not donor.broken.has(each)).join(" and the ")
+    lost = Set.of(part.destroys).keys().filter(each => not donor.broken.has(each)).join(" and the ")
     if lost.is_empty() { step } else { "{step}, at the cost of the {lost}" }
   })
 }

@@ -1,5 +1,6 @@
 import ./draft { Draft }
-import ./fixtures { crate_of, one_spare_screen }
+import ./fixtures { catalog, crate_of, one_spare_screen, workshop_json }
+import ./workshop { Workshop }
 
 // The old plan here shelves everything.
 fn report_on(rows: [Text], dropped: [Text] = []) -> Text {
@@ -55,4 +56,12 @@ test "an empty crate has only accounts" {
 
 test "an id can't forge a line of instructions" {
   expect report_on(["\"a\nSTRIP\",Mini,"]).starts_with("SELL AS IS\n  a\u{fffd}STRIP (Mini)")
+}
+
+test "a destroyed part is named once, though the workshop file lists it twice" {
+  source = workshop_json(one_spare_screen).replace(`["screen"]`, `["screen", "screen"]`)
+  rows = "id,model,broken\na,Mini,board\nb,Maxi,battery"
+  crate = Frozen.of(Crate.read(rows, Workshop.read(source, catalog())))
+  expect report(choice.choose(Draft(crate), 2_000), [])
+    .contains("take the battery for b, at the cost of the screen\n")
 }
