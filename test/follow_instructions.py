@@ -5,6 +5,7 @@ The proofs stop at the plan. This checks the rules and the accounts against the 
 read, and asks the old module directly what fits and which donors it would choose.
 """
 
+import json
 import os
 import random
 import re
@@ -66,15 +67,49 @@ def follow(workshop_file, crate_file, *options):
     return old, chosen
 
 
-def random_crate(size):
-    rng = random.Random(size)
+def random_crate(size, rng=None, models=tuple(refurb.PRICES)):
+    rng = rng or random.Random(size)
     lines = ["id,model,broken"]
     for number in range(size):
-        model = rng.choice(list(refurb.PRICES))
+        model = rng.choice(models)
         broken = [part for part in refurb.required_parts(model) if rng.random() < 0.3]
         lines.append(f"P{number},{model},{'+'.join(broken)}")
     Path("crate.csv").write_text("\n".join(lines))
     return Path("crate.csv")
+
+
+def random_teardown(model, rng):
+    """A part may destroy itself or one on either side of it, and may list that one twice."""
+    names = refurb.required_parts(model)
+    parts = {
+        name: {
+            "remove_minutes": rng.randrange(30),
+            "fit_minutes": rng.randrange(30),
+            "destroys": rng.choices(names, k=rng.choice([0, 0, 0, 1, 1, 2])),
+        }
+        for name in rng.sample(names, len(names))
+    }
+    return {"open_minutes": rng.randrange(30), "close_minutes": rng.randrange(30), "parts": parts}
+
+
+def random_spare(rng):
+    """It may be free, cost the same as another, or be out of stock."""
+    model = rng.choice(list(refurb.PRICES))
+    price = rng.choice([0, 50, 50, rng.randrange(10_000) / 100, rng.randrange(100_000) / 100])
+    spare = {"model": model, "part": rng.choice(refurb.required_parts(model)), "price": price}
+    if rng.random() < 0.7:
+        spare["stock"] = rng.randrange(4)
+    return spare
+
+
+def random_workshop(rng):
+    workshop = {
+        "hourly_rate": rng.choice([0, 75.3, rng.randrange(10_000) / 100, rng.randrange(600)]),
+        "models": {model: random_teardown(model, rng) for model in refurb.PRICES},
+        "spares": [random_spare(rng) for _ in range(rng.choice([0, 10, 40, 80]))],
+    }
+    Path("workshop.json").write_text(json.dumps(workshop))
+    return Path("workshop.json")
 
 
 example = ROOT / "examples/workshop.json"
@@ -84,6 +119,17 @@ assert follow(example, ROOT / "examples/crate.csv") == (Fraction("1392.49"), Fra
 for size in range(0, 40, 3):
     for rounds in ("0", "5000"):
         follow(example, random_crate(size), "--rounds", rounds)
+
+# With only a few models in a crate, its repairs compete for the same donors and spares.
+for seed in range(100):
+    rng = random.Random(seed)
+    models = rng.sample(list(refurb.PRICES), rng.randint(1, 4))
+    crate = random_crate(rng.randint(2, 60), rng, models)
+    try:
+        follow(random_workshop(rng), crate, "--rounds", rng.choice(["0", "20", "2000"]))
+    except Exception as failure:
+        failure.add_note(f"This is the workshop and crate of seed {seed}.")
+        raise
 
 old, chosen = follow(example, random_crate(20_000), "--rounds", "100000")
 assert chosen > old
