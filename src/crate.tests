@@ -24,10 +24,34 @@ test "a fault can't be lost to a missing column, a short row or a comma between 
   expect Crate.read(text, workshop_with()) fails Mistake { .. }
 }
 
+test "nor can it be lost to a second column of that name, or a quote that's left open" {
+  text = each(
+    "id,model,broken,broken\na,Mini,,screen",
+    "id,model,broken,note\na,Mini,,\"6\nb,Mini,screen,",
+  )
+  expect Crate.read(text, workshop_with()) fails Mistake { .. }
+}
+
 test "a repair replaces what it destroys, and what that destroys in turn" {
   expect crate_of(["a,Mini,screen"]).phones[0].parts_to_replace() == ["screen"]
 
   source = workshop_json().replace(`"fit_minutes": 7`, `"fit_minutes": 7, "destroys": ["battery"]`)
   crate = Crate.read("id,model,broken\na,Mini,board", Workshop.read(source, catalog()))
   expect crate.phones[0].parts_to_replace() == ["board", "battery", "screen"]
+}
+
+type Fault = screen | battery | board
+
+test "every fault that's written down is read, and no other" (faults: List<List<Fault>>) {
+  plus = each("+", " + ", "++")
+  rows = List.filled_by(
+    faults.size,
+    at => "p{at},Mini," + faults[at].map(fault => fault.name).join(plus),
+  )
+  phones = crate_of(rows).phones
+  expect phones.size == faults.size
+  for at, phone in phones {
+    expect phone.id == "p{at}"
+    expect phone.broken.sorted() == Set.of(faults[at]).map(fault => "{fault.name}").sorted()
+  }
 }

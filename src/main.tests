@@ -66,3 +66,8 @@ test "nothing is planned if the old module invents a phone" {
   Legacy.choose_donors.answer_next([OldRepair { id: "x", donors: Map() }])
   expect run_on("") == 1 and complained("the old module's plan uses x, which isn't in the crate")
 }
+
+test "instructions that couldn't be written aren't a success" {
+  Stdout.lost = true
+  expect run_on("a,Wrobel 3,") == 3 and Log.lines[0].starts_with("donors: the output is incomplete")
+}
