@@ -19,7 +19,8 @@
 2. A part only goes into a model that it fits.
 3. A phone that's listed for sale has every required part working.
 4. The chosen plan never earns less than the old one, with both costed in the same way.
-5. The chosen plan never loses money at the bench.
+5. The chosen plan never loses money at the bench, or earns less than selling only the phones that
+   already work.
 
 ## Other rules
 - Profit is sales, less spares and labor. It leaves out the crate's price and tax, and gives no value
@@ -40,6 +41,7 @@
 - A dropped repair leaves its donors and spares free for later ones. An old repair is also dropped
   if an earlier one has already sold or stripped its phone.
 - The old plan is kept unless another earns strictly more.
-- An amount is at most 1,000,000 zł and a time at most 10,000 minutes, so that totals can't overflow.
+- An amount is at most 1,000,000 zł and a time at most 10,000 minutes, which keeps any real crate's
+  totals far from overflowing. If one ever did, the program would stop without printing a plan.
 - An unknown model, part or JSON field is refused, and so is a repeated or empty id. Names have to
   match the old module's exactly. A crate's extra columns are ignored.

@@ -77,8 +77,8 @@ fn unit_of(phone: Phone, workshop: Workshop) -> Unit {
 
 pub type Draft {
   pub readonly crate: Frozen<Crate>,
-  pub readonly profit: Worth = 0,
-  slots: List<List<Slot>>,  // For each model.
+  pub readonly profit: i128 = 0,  // A Worth, but a huge crate can take it past an Int.
+  slots: List<List<Slot>>,        // For each model.
   units: List<Unit>,
   bought: List<Int>,  // For each spare.
 }

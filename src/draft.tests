@@ -37,3 +37,12 @@ test "whatever is tried, a draft keeps the rules and knows its profit" (seed: In
       == worth_of(accounts.sales - accounts.spares) - labor_for(accounts.minutes, crate.workshop)
   }
 }
+
+// The old plan for 1,600,000 phones gets this far, if every time and the rate are at their limits.
+test "the running profit can go past an Int" {
+  var draft =
+    Draft(crate_of(["a,Mini,screen"], `{"model": "Mini", "part": "screen", "price": 500}`))
+  draft.profit = Int.min_value()
+  expect draft.repair(0, (_, _) => :spare(0))
+  expect draft.profit == i128(Int.min_value()) - worth_of(418)
+}
