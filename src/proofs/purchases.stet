@@ -65,6 +65,8 @@ proof fn one_repair_adds_up(offered: [Spare], sources: Map<Text, Source>) {
 
   spec entries = sources.entry_list()
   spec positions = range_list(0, offered.size)
+
+  // A fitted part is charged to at most one order.
   prove every entry in entries {
     costing.spent_on_part(offered, entry.value)
       == positions.sum(at => part_charge(offered, entry.value, at))
@@ -74,6 +76,7 @@ proof fn one_repair_adds_up(offered: [Spare], sources: Map<Text, Source>) {
     }
   }
 
+  // An order supplies at most one of a phone's parts: the one of its own name.
   prove every at in 0..offered.size {
     charge(offered, :sell(sources), at)
       == entries.sum(entry => part_charge(offered, entry.value, at))
