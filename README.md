@@ -51,17 +51,32 @@ made-up models and prices.** To use the real one, put it there, adapt the calls 
 build again. The examples, and the tests that call Python, use the stand-in's models.
 
 ## What's proved
-**Checked on every run,** for both plans, by a check that's proved to let through no plan that breaks
-these rules. If a plan ever failed it, the program would stop without printing instructions.
+**Checked on every run,** for both plans, by a check that's proved to let through just the plans that
+keep these rules. If a plan ever failed it, the program would stop without printing instructions.
 - No part is used twice, no donor is also sold, and no more spares are bought than are in stock.
-- A part only goes into a model that it fits.
+- A part only goes into a model that requires it and that it fits.
 - A phone that's for sale has every required part: none that arrived broken, and none that's
   destroyed in reaching another, whether in that phone or in its donor.
+- Each part that's taken from a donor goes into the phone that it's taken for.
 
-**Proved:** as the program costs them, the chosen plan never earns less than the old one, and never
-loses money. The search always ends.
+**Proved,** of every run that gets as far as choosing a plan:
+- Both plans' sales, spares, minutes, labor and profit are as NOTES.md defines them, to the grosz.
+  Each spare that's fitted is paid for, and no other. src/costing.stet has the definitions.
+- The chosen plan never earns less than the old plan as it was replayed, and is that plan unless it
+  earns strictly more.
+- The chosen plan never loses money, or earns less than selling only the phones that already work.
+- Reading the workshop gives each model just the price, required parts and fits that came from Python.
+- The search ends.
 
-**Only tested:** the costing itself, reading the files, calling Python, replaying the old module's
-answer as a plan (NOTES.md says how), and printing. A script follows the printed instructions part
-by part, for up to 20,000 phones, and works out their profit again. How good the search is, is only
-tested too: it earns as much as trying every plan on 1,000 generated crates of up to seven phones.
+**Only tested,** since the proofs start from the values that were read, and stop before printing:
+- *Replaying the old module's answer as a plan* (NOTES.md says how). The replay matches a plain one
+  on 2,000 generated crates with arbitrary answers. A script also works out the old plan's column and
+  its dropped repairs from the old module's own answer.
+- *Printing.* That script follows the printed instructions part by part. It checks each line,
+  including who a part is for and each phone's minutes, and every row of the table. It runs in 100
+  generated workshops, and in the example one with up to 20,000 phones.
+- *Input:* reading the crate, reading the workshop's times, spares and destroyed parts, and calling
+  Python.
+- *How good the search is.* It earns as much as trying every plan on 1,000 generated crates of up to
+  seven phones.
+- *That a run doesn't stop early,* as it would if a plan failed the check or a total overflowed.
