@@ -59,14 +59,13 @@ keep these rules. If a plan ever failed it, the program would stop without print
   destroyed in reaching another, whether in that phone or in its donor.
 - Each part that's taken from a donor goes into the phone that it's taken for.
 
-**Proved,** of every run that gets as far as choosing a plan:
+**Proved:** the search always ends. And in every run that gets as far as choosing a plan:
 - Both plans' sales, spares, minutes, labor and profit are as NOTES.md defines them, to the grosz.
   Each spare that's fitted is paid for, and no other. src/costing.stet has the definitions.
 - The chosen plan never earns less than the old plan as it was replayed, and is that plan unless it
   earns strictly more.
 - The chosen plan never loses money, or earns less than selling only the phones that already work.
 - Reading the workshop gives each model just the price, required parts and fits that came from Python.
-- The search ends.
 
 **Only tested,** since the proofs start from the values that were read, and stop before printing:
 - *Replaying the old module's answer as a plan* (NOTES.md says how). The replay matches a plain one
