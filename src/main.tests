@@ -9,10 +9,11 @@ with Env = FakeEnv.new(),
   Log = FakeLog.new(),
   Stdout, Console = FakeStdout.new()
 
-fn run_on(rows: Str, workshop: [u8] = example_workshop) -> u8 {
+fn run_on(rows: Str, workshop: [u8] = example_workshop, rounds: Size? = none) -> u8 {
   Fs.files["workshop.json"] = copy workshop
   Fs.files["crate.csv"] = concat(["id,model,broken\n", rows])
   Env.arguments = ["workshop.json", "crate.csv"]
+  if rounds is some(count) { Env.arguments.push("--rounds={count}") }
   main()
 }
 
@@ -32,6 +33,18 @@ test "the old plan takes a donor's coil before the battery beneath it, and so dr
   text = Stdout.out.utf8_lossy()
   expect text.contains("Profit (zł)          0.00       977.25")
   expect text.ends_with("LEFT OUT OF THE OLD PLAN, FOR LACK OF A PART\n  B\n")
+}
+
+test "a short search doesn't leave a working phone on the shelf" {
+  expect run_on("a,Wrobel 4,\nb,Sokol 8 Plus,\nc,Sokol 8 Plus,port", rounds: 1) == 0
+  expect Stdout.out.contains("SELL AS IS\n  a (Wrobel 4), 260.00 zł\n")
+}
+
+test "a short search doesn't strip a working phone to repair one that sells for no more" {
+  rows = "a,Sokol 8,back\nb,Wrobel 4,board\nc,Orzel X,screen+battery\n"
+    + "d,Sokol 8 Plus,back+screen+port\ne,Sokol 8,screen+board\nf,Wrobel 4,"
+  expect run_on(rows, rounds: 1) == 0
+  expect Stdout.out.contains("SELL AS IS\n  f (Wrobel 4), 260.00 zł\n")
 }
 
 test "a mistake names its file" {
