@@ -1,5 +1,7 @@
+import random
 import ./fixtures { crate_of, sell }
 import ./plan { Source }
+import ./random_crates { random_crate }
 
 test "the old plan is kept when another would only tie" {
   var draft = Draft(crate_of(["a,Mini,screen", "b,Mini,board", "c,Mini,board"]))
@@ -21,4 +23,42 @@ test "an old plan that loses money is replaced, even with no search" {
 test "a better plan is chosen when the search finds one" {
   choice = choose(Draft(crate_of(["a,Mini,board", "b,Maxi,screen"])), 2_000)
   expect choice.former.accounts.profit() == 0 and choice.chosen.accounts.profit() == 276
+}
+
+// The plan without these phones' repairs, and with every working phone that's then free on sale.
+fn without(plan: Plan, repairs: [Size]) -> Plan {
+  var fates = copy plan.fates
+  for at, phone in plan.crate.phones {
+    edit fate = fates[at]
+    if repairs.has(at) { fate = :shelve }
+    if fate is :strip(taken) {
+      var kept = copy taken
+      kept.retain((_, receiver) => not repairs.has(receiver))
+      fate = if kept.is_empty() { :shelve } else { :strip(kept) }
+    }
+
+    if fate is :shelve and phone.broken.is_empty() { fate = sell([]) }
+  }
+
+  Plan.checked(plan.crate, fates) else panic("doing less breaks no rule")
+}
+
+test "however short the search, the shop couldn't earn more by leaving one phone unopened" {
+  seed = each(0..1_000)
+  size = 2 + seed % 20
+  crate = random_crate(seed, size)
+  sources = List.filled_by(size, at => Source.donor(at))
+    + List.filled_by(crate.workshop.spares.size, at => Source.spare(at))
+
+  // The old plan may make any repairs at all, and leave working phones out.
+  var draft = Draft(crate), rng = random.stream(seed, 1)
+  for _ in 0..rng.below(10 * size) {
+    _ = draft.repair(rng.below(size), (_, _) => rng.choice(sources))
+  }
+
+  chosen = choose(draft, each(0, 3, 30)).chosen
+  for at, fate in chosen.plan.fates {
+    repairs: List<Size> = if fate is :strip(taken) { taken.values() } else { [at] }
+    expect Accounts.of(without(chosen.plan, repairs)).profit() <= chosen.accounts.profit()
+  }
 }
