@@ -27,6 +27,8 @@
   to shelved phones or to what's left of a donor.
 - A phone is sold, stripped or shelved, and never two of those. A working phone may be stripped if
   that pays. Otherwise it's sold with no labor.
+- However short the search, the chosen plan wouldn't earn more without any one of its repairs, or
+  without one of its donors and the repairs that use it. A working donor that this frees counts as sold.
 - A repair replaces each part that it destroys, and each that's destroyed in replacing those. Its
   labor is opening, removing and fitting each replaced part, and closing.
 - A donor's labor is opening it once, and removing each part that's used. It loses only what those

@@ -77,5 +77,6 @@ keep these rules. If a plan ever failed it, the program would stop without print
 - *Input:* reading the crate, reading the workshop's times, spares and destroyed parts, and calling
   Python.
 - *How good the search is.* It earns as much as trying every plan on 1,000 generated crates of up to
-  seven phones.
+  seven phones. On 1,000 more, even a very short search shelves no working phone, and keeps no repair
+  or donor that loses money.
 - *That a run doesn't stop early,* as it would if a plan failed the check or a total overflowed.

@@ -15,7 +15,8 @@ const detour_chance = 0.08
 // The loss that the first rounds typically put up with, as a share of a phone's price.
 const first_temperature = 0.02
 
-// Returns the best draft at any checkpoint, or the one that it's given if none is better.
+// Returns the best draft at any checkpoint, or the one that it's given if none is better. Either
+// way, its waste is cut.
 pub fn improve(take draft: Draft, rounds: Size) -> Draft {
   claim terminates
 
@@ -23,7 +24,7 @@ pub fn improve(take draft: Draft, rounds: Size) -> Draft {
   if crate.phones.is_empty() { return draft }
 
   relatives = relatives_by_model(crate)
-  var rng = random.new(seed), best = copy draft
+  var rng = random.new(seed), best = without_waste(draft)
   for round in 1..=rounds {
     model = crate.phones[rng.below(crate.phones.size)].model
     family = relatives[model.name]
@@ -38,7 +39,40 @@ pub fn improve(take draft: Draft, rounds: Size) -> Draft {
     if is_checkpoint and draft.profit > best.profit { best = draft }
   }
 
-  best
+  without_waste(best)
+}
+
+// A round may keep a loss that comes with a gain, and no later round may draw those phones again.
+// So this sells each working phone that's shelved, and gives up each repair and each donor that
+// doesn't pay.
+fn without_waste(take draft: Draft) -> Draft {
+  size = draft.crate.phones.size
+  for phone in 0..size { _ = sell_as_is(edit draft, phone) }
+
+  // Giving up one repair can leave another to pay for a whole donor. Each pass but the last gives
+  // up at least one, so there are enough passes.
+  for _ in 0..size {
+    profit_before = draft.profit
+    for phone in 0..size {
+      cancel_if_losing(edit draft, [phone])
+      cancel_if_losing(edit draft, draft.receivers(phone))
+    }
+
+    if draft.profit == profit_before { break }
+  }
+
+  draft
+}
+
+// Returns false unless the phone is shelved and needs no part.
+fn sell_as_is(edit draft: Draft, phone: Size) -> Bool { draft.repair(phone, (_, _) => none) }
+
+// Cancels these phones' repairs if that earns more, once any working donors that it frees are sold.
+fn cancel_if_losing(edit draft: Draft, phones: [Size]) {
+  profit_before = draft.profit
+  canceled = cancel_all(edit draft, phones)
+  sold = donors_of(canceled).filter(donor => sell_as_is(edit draft, donor))
+  if draft.profit <= profit_before { undo(edit draft, sold, canceled) }
 }
 
 // For each model in the crate, the phones that it can trade parts with or competes with for them.
@@ -72,20 +106,37 @@ fn replan(edit draft: Draft, drawn: [Size], allowed_loss: F64, edit rng: Rng) {
     }
   }
 
-  canceled = group.filter_map(phone => (phone, try draft.cancel(phone)))
-  for (_, sources) in canceled {
-    for source in sources {
-      if source is :donor(donor) { _ = group.push_unique(donor) }
-    }
-  }
+  canceled = cancel_all(edit draft, group)
+  for donor in donors_of(canceled) { _ = group.push_unique(donor) }
 
   rng.shuffle(edit group)
   repaired = group.filter(phone => try_repair(edit draft, phone, group, edit rng))
-  if F64(profit_before - draft.profit) <= allowed_loss { return }
+  if F64(profit_before - draft.profit) > allowed_loss { undo(edit draft, repaired, canceled) }
+}
 
+data Repair { phone: Size, sources: List<Source> }
+
+fn cancel_all(edit draft: Draft, phones: [Size]) -> List<Repair> {
+  phones.filter_map(phone => Repair { phone, sources: try draft.cancel(phone) })
+}
+
+// A donor is listed for each part that it gives.
+fn donors_of(repairs: [Repair]) -> List<Size> {
+  var donors = List<Size>()
+  for repair in repairs {
+    for source in repair.sources {
+      if source is :donor(donor) { donors.push(donor) }
+    }
+  }
+
+  donors
+}
+
+// Puts the canceled repairs back, in place of those that were made since.
+fn undo(edit draft: Draft, repaired: [Size], canceled: [Repair]) {
   for phone in repaired { _ = draft.cancel(phone) }
-  for (phone, sources) in canceled {
-    is_restored = draft.repair(phone, (_, need) => sources[need.number])
+  for repair in canceled {
+    is_restored = draft.repair(repair.phone, (_, need) => repair.sources[need.number])
     if not is_restored { panic("a canceled repair's parts are free again") }
   }
 }
