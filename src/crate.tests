@@ -18,6 +18,14 @@ test "a mistake names its phone" {
   expect crate_of(["a,Mini,scren"]) fails Mistake { message: "a: Mini has no scren" }
 }
 
+test "a no-break space doesn't hide a repeated or empty id" {
+  expect crate_of(["a,Mini,", "a\u{a0},Mini,screen"]) fails Mistake {
+    message: "a\u{a0} is listed twice",
+  }
+
+  expect crate_of(["\u{a0},Mini,"]) fails Mistake { message: "a phone has no id" }
+}
+
 // Each of these would otherwise put a broken phone on sale.
 test "a fault can't be lost to a missing column, a short row or a comma between parts" {
   text = each("id,model\na,Mini", "id,model,broken\na,Mini", "id,model,broken\na,Mini,screen,board")
