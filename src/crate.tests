@@ -26,6 +26,24 @@ test "a no-break space doesn't hide a repeated or empty id" {
   expect crate_of(["\u{a0},Mini,"]) fails Mistake { message: "a phone has no id" }
 }
 
+test "two phones can't have ids that look alike, and none can have an id that can't be seen" {
+  gap = each(" ", "  ", "\u{a0}", "\u{2009}", "\t", "\n")
+  unseen = each("", "\u{ad}", "\u{200b}", "\u{200e}", "\u{2060}", "\u{feff}")
+  margin = each("", "\u{a0}", "\u{3000}", "\n")
+  id = "\"{margin}{unseen}{each("ż", "z\u{307}")}{unseen}{gap}1{margin}\""
+
+  expect crate_of(["ż 1,Mini,", "{id},Mini,"]) fails Mistake { .. }
+  expect crate_of(["\"{margin}{unseen}{gap}\",Mini,"]) fails Mistake {
+    message: "a phone has no id",
+  }
+
+  expect crate_of(["z 1,Mini,", "Ż 1,Mini,", "ż1,Mini,", "{id},Mini,"]).phones.size == 4
+}
+
+test "nor can they differ only in control characters, which are all printed alike" {
+  expect crate_of(["a\u{1},Mini,", "a\u{1b},Mini,"]) fails Mistake { .. }
+}
+
 // Each of these would otherwise put a broken phone on sale.
 test "a fault can't be lost to a missing column, a short row or a comma between parts" {
   text = each("id,model\na,Mini", "id,model,broken\na,Mini", "id,model,broken\na,Mini,screen,board")
