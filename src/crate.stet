@@ -1,5 +1,7 @@
 // A crate of phones, as read from the CSV file that's filled in when they're tested.
 import csv
+import printf
+import unicode
 import ./workshop { Mistake, Model, Workshop }
 
 pub data Phone { id: Text, model: Frozen<Model>, broken: List<Text> }
@@ -31,13 +33,24 @@ pub fn Crate.read(text: Str, take workshop: Workshop) -> Crate {
 
   var phones = List<Phone>(), ids = Set<Text>()
   for row in rows {
-    if row.id.is_empty() { fail Mistake { message: "a phone has no id" } }
-    if ids.has(row.id) { fail Mistake { message: "{row.id} is listed twice" } }
-    ids.add(row.id)
+    id = appearance(row.id)
+    if id.is_empty() { fail Mistake { message: "a phone has no id" } }
+    if ids.has(id) { fail Mistake { message: "{row.id} is listed twice" } }
+    ids.add(id)
     phones.push(phone_of(row, workshop))
   }
 
   Crate { workshop, phones }
+}
+
+// What a technician sees of an id. One that's pasted into a spreadsheet may bring more with it.
+fn appearance(id: Str) -> Text {
+  var visible = ""
+  for char in id.chars {
+    if not unicode.is_default_ignorable(char) { visible.push_char(char) }
+  }
+
+  printf.replace_control_chars(unicode.words(unicode.nfc(visible)).join(" "))
 }
 
 fn phone_of(row: Row, workshop: Workshop) -> Phone {
