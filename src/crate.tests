@@ -11,6 +11,14 @@ test "a file from a Polish spreadsheet is read" {
   expect Crate.read(text, workshop_with()).phones.map(phone => phone.id) == ["żółty"]
 }
 
+test "a spreadsheet's blank rows are skipped, but not a row that only lacks its id" {
+  text = "id;model;broken;uwagi\r\na;Mini;;\r\n;;;\r\nb;Mini;screen;\r\n;;;\r\n"
+  expect Crate.read(text, workshop_with()).phones.map(phone => phone.id) == ["a", "b"]
+  expect Crate.read(text + each(";Mini;;", ";;screen;", ";;;rysa"), workshop_with()) fails Mistake {
+    message: "a phone has no id",
+  }
+}
+
 test "a mistake names its phone" {
   expect crate_of(["a,Mini,", "a,Maxi,"]) fails Mistake { message: "a is listed twice" }
   expect crate_of([",Mini,"]) fails Mistake { message: "a phone has no id" }
