@@ -26,8 +26,9 @@ data Row { id: Text, model: Text, broken: Text }
 Row is csv.Csv
 
 pub fn Crate.read(text: Str, take workshop: Workshop) -> Crate {
-  options = csv.RecordOptions { trim_cells: true }
-  rows = csv.decode<Row>(text, csv.guess_separator(text), options) catch e {
+  options = csv.Options { separator: csv.guess_separator(text) }
+  records = csv.RecordOptions { trim_cells: true }
+  rows = csv.decode_with<Row>(text, options, skip_empty_rows: true, records) catch e {
     fail Mistake { message: "{e}" }
   }
 
