@@ -19,6 +19,11 @@ test "a spreadsheet's blank rows are skipped, but not a row that only lacks its 
   }
 }
 
+test "two extra columns may have the same heading" {
+  text = "id;uwagi;model;broken;uwagi\na;rysa;Mini;screen;brak"
+  expect Crate.read(text, workshop_with()).phones.map(phone => phone.id) == ["a"]
+}
+
 test "a mistake names its phone" {
   expect crate_of(["a,Mini,", "a,Maxi,"]) fails Mistake { message: "a is listed twice" }
   expect crate_of([",Mini,"]) fails Mistake { message: "a phone has no id" }
