@@ -94,3 +94,31 @@ test "every fault that's written down is read, and no other" (faults: List<List<
     expect phone.broken.sorted() == Set.of(faults[at]).map(fault => "{fault.name}").sorted()
   }
 }
+
+// Puts a column at any place among those that are there.
+fn with_column(take columns: List<(Text, Text)>, heading: Str, cell: Str) -> List<(Text, Text)> {
+  columns.insert(each(0..=columns.size), (heading, cell))
+  columns
+}
+
+fn read_columns(columns: [(Text, Text)]) -> Crate {
+  separator = each(",", ";")
+  header = columns.map(column => column.0).join(separator)
+  row = columns.map(column => column.1).join(separator)
+  Crate.read(each("", "\u{feff}", "\n") + "{header}\n{row}", workshop_with())
+}
+
+const one_phone: List<(Text, Text)> = [("id", "a"), ("model", "Mini"), ("broken", "screen")]
+
+test "extra columns change nothing, wherever they are and whatever they're called" {
+  first = with_column(one_phone, each("", "note", "Broken"), "board")
+  [phone] = read_columns(with_column(first, each("", "note", " note", "Broken"), "b")).phones
+    else panic("a phone was lost or made up")
+  expect phone.id == "a" and phone.model.name == "Mini" and phone.broken == ["screen"]
+}
+
+test "a column that's needed can't be given twice" {
+  (name, cell) = each(("id", "b"), ("model", "Maxi"), ("broken", "board"))
+  heading = each("{name}", " {name}\t", "\"{name}\"")
+  expect read_columns(with_column(one_phone, heading, cell)) fails Mistake { .. }
+}
