@@ -46,6 +46,7 @@
 - An amount is at most 1,000,000 zł and a time at most 10,000 minutes, which keeps any real crate's
   totals far from overflowing. If one ever did, the program would stop without printing a plan.
 - An unknown model, part or JSON field is refused, and so is a repeated or empty id. Names have to
-  match the old module's exactly. A crate's extra columns and blank rows are ignored.
+  match the old module's exactly. A crate's extra columns are ignored, and so are empty rows below
+  its header. A second `id`, `model` or `broken` column is refused.
 - Two ids count as the same if they look alike, as when they differ only in invisible characters,
   in the kind or width of a gap, or in how an accent is encoded. `p1` and `P1` are two phones.

@@ -25,11 +25,28 @@ data Row { id: Text, model: Text, broken: Text }
 
 Row is csv.Csv
 
+// An extra column may share its heading with another, but one that's needed may not.
+fn rows_of(text: Str) -> List<Row> {
+  separator = csv.guess_separator(text)
+  var header = csv.reader(text, separator)
+  if header.next() {
+    for name in csv.column_names<Row>() {
+      if header.row.count(heading => heading.trim() == name) > 1 {
+        fail Mistake { message: "two columns are named {name}" }
+      }
+    }
+  }
+
+  options = csv.Options { separator, header_rules: csv.HeaderRules { duplicate_names: :first } }
+  csv.decode_with<Row>(text, options, skip_empty_rows: true, csv.RecordOptions { trim_cells: true })
+}
+
 pub fn Crate.read(text: Str, take workshop: Workshop) -> Crate {
-  options = csv.Options { separator: csv.guess_separator(text) }
-  records = csv.RecordOptions { trim_cells: true }
-  rows = csv.decode_with<Row>(text, options, skip_empty_rows: true, records) catch e {
-    fail Mistake { message: "{e}" }
+  rows = rows_of(text) catch e {
+    fail match e {
+      Mistake(mistake) => mistake
+      else => Mistake { message: "{e}" }
+    }
   }
 
   var phones = List<Phone>(), ids = Set<Text>()
