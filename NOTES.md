@@ -6,11 +6,16 @@
 - **What does the old plan earn when it can't be carried out as written?** The old module doesn't
   know that parts get destroyed. For now, each part that one of its repairs lacks is bought as the
   cheapest spare in stock. If there's none, that repair is dropped and costs nothing. A technician
-  who took the missing part from another donor might do better, so the printed gain may be generous.
+  who took the missing part from a donor that's already open might do better, so the printed gain may
+  be generous. In one generated crate of 1,000 phones, that cut it from 137,000 zł to 79,000 zł.
 - **Which part would a technician take, if one old repair asks a donor for two and one destroys the
   other?** For now it's the outer part. With the example workshop, `A,Orzel X,back` and
   `B,Orzel X,battery+coil`, A gives its coil, no battery is on sale, and B is dropped. Taking the
   battery and buying a coil would finish B, and cut the printed gain from 977.25 zł to 138.75 zł.
+- **Does a donor lose what its destroyed parts would destroy in turn?** For now it doesn't, since
+  they needn't be taken out. A repair does, since it replaces them. So if a battery destroys the coil,
+  and the coil the screen, one donor may give both its battery and its screen. If that screen wouldn't
+  really survive, the battery's `destroys` has to list it, or a phone is sold with a broken screen.
 - **What is the "cheapest handset"?** Phones are bought by the crate, so it's taken to be the one
   that would sell for least.
 

@@ -27,12 +27,13 @@ That prints, in part:
     PROFIT             Old plan  Chosen plan
       Profit (zł)       1392.49      2037.99
 
-`--rounds N` bounds the search. The default, 500,000, takes about 5 seconds for 1,000 phones, and in
+`--rounds N` bounds the search. The default, 500,000, takes 5 to 10 seconds for 1,000 phones, and in
 a trial came within 0.5% of a search twenty times as long. Larger crates gain more from more rounds.
-The plan isn't always the best possible, but the same files and rounds always give the same one.
+The plan isn't always the best possible. The same files and rounds give the same one, as long as the
+old module gives the same answer. The stand-in does, but Python that loops over a set of names may not.
 
-It exits with 1 if the old module fails, 2 for a mistake in a file or an option, and 3 if the output
-couldn't be written.
+It exits with 1 if the old module fails, 2 for a mistake in a file or an option, 3 if the output
+couldn't be written, and 101 if one of its own checks fails.
 
 ## The files
 **The crate** is UTF-8 CSV, with commas or semicolons, and the columns `id`, `model` and `broken`.
@@ -56,7 +57,8 @@ keep these rules. If a plan ever failed it, the program would stop without print
 - No part is used twice, no donor is also sold, and no more spares are bought than are in stock.
 - A part only goes into a model that requires it and that it fits.
 - A phone that's for sale has every required part: none that arrived broken, and none that's
-  destroyed in reaching another, whether in that phone or in its donor.
+  destroyed in reaching another, whether in that phone or in its donor. That goes by the `destroys`
+  lists of the parts that are taken out, so each list has to be complete.
 - Each part that's taken from a donor goes into the phone that it's taken for.
 
 **Proved:** the search always ends. And in every run that gets as far as choosing a plan:
@@ -74,8 +76,8 @@ keep these rules. If a plan ever failed it, the program would stop without print
 - *Printing.* That script follows the printed instructions part by part. It checks each line,
   including who a part is for and each phone's minutes, and every row of the table. It runs in 100
   generated workshops, and in the example one with up to 20,000 phones.
-- *Input:* reading the crate, reading the workshop's times, spares and destroyed parts, and calling
-  Python.
+- *Input:* reading the crate, reading the workshop's rate, times, spares and destroyed parts, and
+  calling Python.
 - *How good the search is.* It earns as much as trying every plan on 1,000 generated crates of up to
   seven phones. On 1,000 more, even a very short search shelves no working phone, and keeps no repair
   or donor that loses money.
