@@ -94,8 +94,20 @@ pub fn Draft.new(take crate: Frozen<Crate>) -> Draft {
   }
 }
 
-// One of the parts that a phone's repair needs. They're numbered from 0.
+// One of the parts that a phone's repair needs. They're numbered from 0, from the outside in.
 pub data Need { phone: Size, number: Size }
+
+// The order in which a repair finds its parts. It matters when two of them clash in a donor.
+pub type Order = outside_in | inside_out
+
+fn Draft.need_at(self, phone: Size, step: Size, order: Order) -> Need {
+  number = match order {
+    :outside_in => step
+    :inside_out => @units[phone].needs.size - 1 - step
+  }
+
+  Need { phone, number }
+}
 
 fn Draft.slot(self, need: Need) -> read Slot {
   unit = @units[need.phone]
@@ -139,20 +151,26 @@ pub fn Draft.cheapest_spare(self, need: Need) -> Source? {
 
 // Repairs a shelved phone, asking `choose` for each part. If the phone isn't shelved or a part
 // can't be had, it changes nothing and returns false.
-pub fn Draft.repair(edit self, phone: Size, choose: fn(Draft, Need) -> Source?) -> Bool {
+pub fn Draft.repair(
+  edit self,
+  phone: Size,
+  choose: fn(Draft, Need) -> Source?,
+  order: Order = :outside_in,
+) -> Bool {
   if not @is_shelved(phone) { return false }
 
   var sources = List<Source>()
-  for number in 0..@units[phone].needs.size {
-    need = Need { phone, number }
+  for step in 0..@units[phone].needs.size {
+    need = @need_at(phone, step, order)
     if choose(self, need) is some(source) and @reserve(need, source) {
       sources.push(source)
     } else {
-      @release(phone, sources)
+      @release(phone, sources, order)
       return false
     }
   }
 
+  if order is :inside_out { sources.reverse() }
   @units[phone].sources = sources
   @profit += @units[phone].margin
   true
@@ -161,7 +179,7 @@ pub fn Draft.repair(edit self, phone: Size, choose: fn(Draft, Need) -> Source?) 
 // Shelves a phone that was to be sold, and returns its sources. Any other phone is left alone.
 pub fn Draft.cancel(edit self, phone: Size) -> List<Source>? {
   sources = try @units[phone].sources.take()
-  @release(phone, sources)
+  @release(phone, sources, :outside_in)
   @profit -= @units[phone].margin
   sources
 }
@@ -177,9 +195,9 @@ fn Draft.reserve(edit self, need: Need, source: Source) -> Bool {
   true
 }
 
-fn Draft.release(edit self, phone: Size, sources: [Source]) {
-  for number, source in sources {
-    need = Need { phone, number }
+fn Draft.release(edit self, phone: Size, sources: [Source], order: Order) {
+  for step, source in sources {
+    need = @need_at(phone, step, order)
     match source {
       :donor(at) => {
         returned = @gift(need, at)

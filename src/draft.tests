@@ -5,10 +5,22 @@ import ./random_crates { random_crate }
 
 test "a repair that can't be finished gives its parts back" {
   var draft = Draft(crate_of(["a,Mini,board", "b,Mini,battery", "c,Maxi,screen"]))
-  expect not draft.repair(1, (_, _) => :donor(0))  // The battery would cost a its screen.
+
+  // The battery would cost a its screen.
+  expect not draft.repair(1, (_, _) => :donor(0), each(Order.all))
   expect draft.profit == 0 and draft.is_shelved(0)
   expect draft.repair(2, (_, _) => :donor(0))
   expect draft.plan().fates == [strip([("screen", 2)]), :shelve, sell([("screen", :donor(0))])]
+}
+
+test "from the inside out, a donor gives the inner of two parts that clash" {
+  var draft = Draft(crate_of(["a,Mini,board", "b,Mini,battery"], one_spare_screen))
+  expect draft.repair(1, (now, need) => {
+    if now.cost(need, :donor(0)) is none { now.cheapest_spare(need) } else { :donor(0) }
+  }, :inside_out)
+
+  expect draft.plan().fates
+    == [strip([("battery", 1)]), sell([("screen", :spare(0)), ("battery", :donor(0))])]
 }
 
 test "the cheapest spare is bought until it runs out" {
@@ -30,7 +42,8 @@ test "whatever is tried, a draft keeps the rules and knows its profit" (seed: In
   for _ in 0..100 {
     phone = rng.below(6)
     if rng.chance(0.2) { _ = draft.cancel(phone) }
-    _ = draft.repair(rng.below(6), (_, _) => rng.choice(sources))
+    order = if rng.chance(0.5) { Order.outside_in } else { Order.inside_out }
+    _ = draft.repair(rng.below(6), (_, _) => rng.choice(sources), order)
 
     accounts = Accounts.of(draft.plan())
     expect draft.profit
