@@ -121,8 +121,25 @@ pub fn Draft.is_shelved(self, phone: Size) -> Bool {
   @units[phone].sources is none and @units[phone].gifts.is_empty()
 }
 
+pub fn Draft.is_stripped(self, phone: Size) -> Bool { not @units[phone].gifts.is_empty() }
+
 pub fn Draft.receivers(self, donor: Size) -> List<Size> {
   @units[donor].gifts.map(gift => gift.receiver)
+}
+
+// The names of the parts that a donor can still give.
+pub fn Draft.parts_left(self, donor: Size) -> List<Text> {
+  unit = @units[donor]
+  var names = List<Text>()
+  for number, slot in @slots[unit.model] {
+    if unit.has_left(number, slot) { names.push(slot.name) }
+  }
+
+  names
+}
+
+fn Unit.has_left(self, number: Size, slot: Slot) -> Bool {
+  @is_reusable[number] and not @gifts.any(gift => slot.clashes.has(gift.slot))
 }
 
 // What it would cost to get the part from there, or none if it can't be had.
@@ -133,8 +150,7 @@ pub fn Draft.cost(self, need: Need, source: Source) -> Worth? {
       if at == need.phone or donor.sources is not none { return none }
       from = try @slot(need).donor_slots[donor.model]
       slot = @slots[donor.model][from]
-      if not donor.is_reusable[from] { return none }
-      if donor.gifts.any(gift => slot.clashes.has(gift.slot)) { return none }
+      if not donor.has_left(from, slot) { return none }
       slot.removal_cost + if donor.gifts.is_empty() { donor.opening_cost } else { 0 }
     }
     :spare(at) => {
