@@ -127,6 +127,12 @@ pub fn Draft.receivers(self, donor: Size) -> List<Size> {
   @units[donor].gifts.map(gift => gift.receiver)
 }
 
+// A donor is listed for each part that it gives.
+pub fn Draft.donors(self, receiver: Size) -> List<Size> {
+  sources = @units[receiver].sources else return []
+  sources.filter_map(source => if source is :donor(donor) { donor } else { none })
+}
+
 // The names of the parts that a donor can still give.
 pub fn Draft.parts_left(self, donor: Size) -> List<Text> {
   unit = @units[donor]
@@ -159,6 +165,10 @@ pub fn Draft.cost(self, need: Need, source: Source) -> Worth? {
       if @slot(need).spares.has(at) { worth_of(spare.price) } else { none }
     }
   }
+}
+
+pub fn Draft.can_give(self, donor: Size, need: Need) -> Bool {
+  @cost(need, :donor(donor)) is not none
 }
 
 pub fn Draft.cheapest_spare(self, need: Need) -> Source? {

@@ -28,11 +28,11 @@ test "the cheapest handset is saved when a dearer one makes a better donor" {
   expect text.contains("Profit (zł)        178.75       332.50")
 }
 
-test "the old plan takes a donor's coil before the battery beneath it, and so drops the repair" {
+test "a second try takes a donor's battery, which the first lost by taking the coil above it" {
   expect run_on("A,Orzel X,back\nB,Orzel X,battery+coil") == 0
   text = Stdout.out.utf8_lossy()
-  expect text.contains("Profit (zł)          0.00       977.25")
-  expect text.ends_with("LEFT OUT OF THE OLD PLAN, FOR LACK OF A PART\n  B\n")
+  expect text.contains("Profit (zł)        838.50       977.25")
+  expect text.ends_with("The chosen plan earns 138.75 zł more.\n")
 }
 
 test "a short search doesn't leave a working phone on the shelf" {

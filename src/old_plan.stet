@@ -2,8 +2,9 @@
 // destroyed, so its repairs may lack some, and costing them as written would count broken phones as
 // sold.
 import ./crate { Crate }
-import ./draft { Draft }
+import ./draft { Draft, Need, Order }
 import ./legacy { Handset, OldRepair }
+import ./open_donors { OpenDonors }
 import ./plan { Source }
 
 pub data OldPlan {
@@ -18,27 +19,72 @@ pub fn handsets(crate: Crate) -> List<Handset> {
   crate.phones.map(phone => Handset { id: phone.id, model: phone.model.name, broken: phone.broken })
 }
 
-// Makes the repairs in order, from the donors that they name. A part that can't be had that way is
-// bought, and if it can't be bought either, its repair is dropped at no cost.
+// An old repair, with each phone as its position in the crate.
+data Repair { phone: Size, donors: Map<Text, Size> }
+
+// Makes the repairs in order, and then gives those that were dropped a second try. A repair that
+// stays dropped costs nothing.
 pub fn OldPlan.replay(crate: Frozen<Crate>, repairs: [OldRepair]) -> OldPlan {
+  var draft = Draft(crate)
+  dropped = located(crate, repairs).filter(repair => not first_try(edit draft, repair))
+  finished = second_tries(edit draft, dropped)
+  left_out = dropped.filter(repair => not finished.has(repair.phone))
+  OldPlan { draft, dropped: left_out.map(repair => crate.phones[repair.phone].id) }
+}
+
+fn located(crate: Crate, repairs: [OldRepair]) -> List<Repair> {
   var positions = Map<Text, Size>()
   for at, phone in crate.phones { positions[phone.id] = at }
 
-  var draft = Draft(crate), dropped = List<Text>()
-  for repair in repairs {
-    var donors = Map<Text, Source>()
+  repairs.map(repair => {
+    var donors = Map<Text, Size>()
     for part, id in repair.donors {
-      donors[part] = :donor(positions.get(id) else fail UnknownPhone { id })
+      donors[part] = positions.get(id) else fail UnknownPhone { id }
     }
 
-    phone = positions.get(repair.id) else fail UnknownPhone { id: repair.id }
-    is_finished = draft.repair(phone, (now, need) => match donors.get(now.part_name(need)) {
-      some(donor) if now.cost(need, donor) is not none => donor
-      else => now.cheapest_spare(need)
-    })
+    Repair { phone: positions.get(repair.id) else fail UnknownPhone { id: repair.id }, donors }
+  })
+}
 
-    if not is_finished { dropped.push(repair.id) }
+// A part that its named donor can't give is bought.
+fn first_try(edit draft: Draft, repair: Repair) -> Bool {
+  draft.repair(repair.phone, (now, need) => {
+    named_donor(now, need, repair) else now.cheapest_spare(need)
+  })
+}
+
+// Returns the phones that are finished.
+fn second_tries(edit draft: Draft, dropped: [Repair]) -> Set<Size> {
+  var open = OpenDonors(draft), finished = Set<Size>()
+  for repair in dropped {
+    if attempt(edit draft, repair, open, :outside_in)
+        or attempt(edit draft, repair, open, :inside_out) {
+      finished.add(repair.phone)
+      for donor in draft.donors(repair.phone) { open.file(draft, donor) }
+    }
   }
 
-  OldPlan { draft, dropped }
+  finished
+}
+
+fn attempt(edit draft: Draft, repair: Repair, open: OpenDonors, order: Order) -> Bool {
+  draft.repair(repair.phone, (now, need) => {
+    named_donor(now, need, repair)
+      else open_donor(now, need, repair, open)
+      else now.cheapest_spare(need)
+  }, order)
+}
+
+fn named_donor(draft: Draft, need: Need, repair: Repair) -> Source? {
+  donor = try repair.donors.get(draft.part_name(need))
+  if draft.can_give(donor, need) { :donor(donor) } else { none }
+}
+
+// A donor that this attempt has opened isn't filed yet, but it's one of those that the repair
+// names.
+fn open_donor(draft: Draft, need: Need, repair: Repair, open: OpenDonors) -> Source? {
+  var able =
+    repair.donors.values().filter(donor => draft.is_stripped(donor) and draft.can_give(donor, need))
+  if open.first_for(draft, need) is some(donor) { able.push(donor) }
+  :donor(try able.min())
 }

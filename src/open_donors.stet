@@ -31,7 +31,7 @@ pub fn OpenDonors.first_for(self, draft: Draft, need: Need) -> Size? {
   firsts = draft.crate.phones[need.phone].model.accepts.filter_map(fit => {
     if fit.0 != draft.part_name(need) { return none }
     donors = try @by_part.get(fit)
-    donors.iter().first_where(donor => draft.cost(need, :donor(donor)) is not none)
+    donors.iter().first_where(donor => draft.can_give(donor, need))
   })
 
   firsts.min()

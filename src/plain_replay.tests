@@ -5,13 +5,29 @@ import ./exhaustive { can_give, is_lost }
 import ./legacy { OldRepair }
 import ./plan { Fate, Source }
 
-// Returns each phone's fate, and the ids of the repairs that are dropped.
+type Attempt = first | second_outside_in | second_inside_out
+
+// Returns each phone's fate, and the ids of the repairs that stay dropped.
 pub fn plain_replay(crate: Crate, repairs: [OldRepair]) -> (List<Fate>, List<Text>) {
-  var fates = List.filled(crate.phones.size, Fate.shelve), dropped = List<Text>()
+  (first_fates, dropped) = plain_first_tries(crate, repairs)
+  var fates = copy first_fates, left_out = dropped.map(repair => repair.id)
+  for repair in dropped {
+    fates = after_repair(crate, fates, repair, :second_outside_in)
+      else after_repair(crate, fates, repair, :second_inside_out)
+      else continue
+    left_out.retain(id => id != repair.id)
+  }
+
+  (fates, left_out)
+}
+
+// Returns each phone's fate before any second try, and the repairs that are dropped.
+pub fn plain_first_tries(crate: Crate, repairs: [OldRepair]) -> (List<Fate>, List<OldRepair>) {
+  var fates = List.filled(crate.phones.size, Fate.shelve), dropped = List<OldRepair>()
   for repair in repairs {
-    match after_repair(crate, fates, repair) {
+    match after_repair(crate, fates, repair, :first) {
       some(next) => fates = next
-      none => dropped.push(repair.id)
+      none => dropped.push(repair)
     }
   }
 
@@ -22,18 +38,33 @@ fn position_of(crate: Crate, id: Str) -> Size {
   crate.phones.find_where(phone => phone.id == id) else panic("the repairs name the crate's phones")
 }
 
-fn after_repair(crate: Crate, take fates: List<Fate>, repair: OldRepair) -> List<Fate>? {
+fn after_repair(
+  crate: Crate,
+  take fates: List<Fate>,
+  repair: OldRepair,
+  attempt: Attempt,
+) -> List<Fate>? {
   at = position_of(crate, repair.id)
   phone = crate.phones[at]
   if fates[at] is not :shelve { return none }
 
-  var sources = Map<Text, Source>()
-  for part, _ in phone.model.parts {
+  var sources = Map<Text, Source>(), parts = phone.model.parts.keys()
+  if attempt is :second_inside_out { parts.reverse() }
+  for part in parts {
     if not is_lost(phone, part, phone.model.parts.size) { continue }
-    if repair.donors.get(part).map(id => position_of(crate, id)) is some(donor)
-        and donor != at
-        and phone.model.accepts.has((part, crate.phones[donor].model.name))
-        and after_giving(crate.phones[donor], fates[donor], part, at) is some(stripped) {
+
+    var donors = List<Size>()
+    if repair.donors.get(part) is some(id) { donors.push(position_of(crate, id)) }
+    for donor, fate in fates {
+      if attempt is not :first and fate is :strip(_) { donors.push(donor) }
+    }
+
+    offers = donors
+      .filter(
+        donor => donor != at and phone.model.accepts.has((part, crate.phones[donor].model.name))
+      )
+      .filter_map(donor => (donor, try after_giving(crate.phones[donor], fates[donor], part, at)))
+    if offers.first() is some((donor, stripped)) {
       fates[donor] = stripped
       sources[part] = :donor(donor)
     } else {

@@ -1,7 +1,7 @@
 """Works out the old plan from the old module's own answer, by the rules in NOTES.md."""
 
 import math
-from collections import Counter
+from collections import Counter, defaultdict
 
 from shop import Tally, refurb
 
@@ -17,34 +17,80 @@ def cheapest_spare(shop, phone, part, bought):
     return min(in_stock, key=lambda at: shop.spares[at]["price"], default=None)
 
 
-def replay(shop):
-    """Returns the plan's tally, and the ids of the repairs that are dropped."""
-    tally, dropped = Tally(), []
-    taken = {}  # The parts that each donor has given.
-    bought = Counter()  # By the spare's position.
+class Replay:
+    def __init__(self, shop):
+        self.shop = shop
+        self.sold = set()
+        self.taken = {}  # The parts that each open donor has given.
+        self.bought = Counter()  # By the spare's position.
+        self.places = {phone: at for at, phone in enumerate(shop.models)}
+        self.holders = defaultdict(set)  # By part and model, the open donors that could give it.
 
-    phones = [(phone, model, shop.broken[phone]) for phone, model in shop.models.items()]
-    for phone, donors in refurb.choose_donors(phones):
-        replaced = shop.to_replace(phone)
-        would_take = {donor: list(taken.get(donor, [])) for donor in donors.values()}
-        would_buy = []
-        for part in replaced:
-            donor = donors.get(part)
-            if donor and shop.can_give(donor, would_take[donor] + [part]):
-                would_take[donor].append(part)
+    def open_donors(self, phone, part, would_take):
+        """Those that may have a part to fit this phone, in the crate's order."""
+        donors = set(would_take)
+        for model in refurb.PRICES:
+            if refurb.fits(part, model, self.shop.models[phone]):
+                donors |= self.holders[part, model]
+        return sorted(donors, key=self.places.get)
+
+    def attempt(self, phone, named, parts, is_second_try):
+        """Makes the repair and returns True, or else changes nothing."""
+        shop = self.shop
+        if phone in self.sold or phone in self.taken:
+            return False
+
+        would_take, would_buy = {}, []
+        for part in parts:
+            donors = [named[part]] if part in named else []
+            if is_second_try:
+                donors += self.open_donors(phone, part, would_take)
+            for donor in donors:
+                wanted = would_take.get(donor, self.taken.get(donor, [])) + [part]
+                fits = refurb.fits(part, shop.models[donor], shop.models[phone])
+                if fits and shop.can_give(donor, wanted):
+                    would_take[donor] = wanted
+                    break
             else:
-                would_buy.append(cheapest_spare(shop, phone, part, bought))
+                would_buy.append(cheapest_spare(shop, phone, part, self.bought))
 
         if None in would_buy:
-            dropped.append(phone)
-            continue
-        taken.update((donor, parts) for donor, parts in would_take.items() if parts)
-        bought.update(would_buy)
-        tally.sold += 1
-        tally.sales += shop.price(phone)
-        tally.minutes += shop.repair_minutes(phone, replaced) if replaced else 0
+            return False
+        self.sold.add(phone)
+        self.bought.update(would_buy)
+        self.taken.update(would_take)
+        for donor, taken in would_take.items():
+            for part in shop.working(donor):
+                holders = self.holders[part, shop.models[donor]]
+                holders.discard(donor)
+                if shop.can_give(donor, taken + [part]):
+                    holders.add(donor)
+        return True
 
-    tally.stripped = len(taken)
-    tally.minutes += sum(shop.strip_minutes(donor, parts) for donor, parts in taken.items())
-    tally.spares = sum(shop.spares[at]["price"] * count for at, count in bought.items())
-    return tally, dropped
+    def first_try(self, phone, named):
+        return self.attempt(phone, named, self.shop.to_replace(phone), is_second_try=False)
+
+    def second_try(self, phone, named):
+        outside_in = self.shop.to_replace(phone)
+        orders = (outside_in, outside_in[::-1])
+        return any(self.attempt(phone, named, parts, is_second_try=True) for parts in orders)
+
+    def tally(self):
+        shop = self.shop
+        tally = Tally(sold=len(self.sold), stripped=len(self.taken))
+        for phone in self.sold:
+            replaced = shop.to_replace(phone)
+            tally.sales += shop.price(phone)
+            tally.minutes += shop.repair_minutes(phone, replaced) if replaced else 0
+        tally.minutes += sum(shop.strip_minutes(*each) for each in self.taken.items())
+        tally.spares = sum(shop.spares[at]["price"] * count for at, count in self.bought.items())
+        return tally
+
+
+def replay(shop):
+    """Returns the plan's tally, and the ids of the repairs that stay dropped."""
+    phones = [(phone, model, shop.broken[phone]) for phone, model in shop.models.items()]
+    plan = Replay(shop)
+    dropped = [repair for repair in refurb.choose_donors(phones) if not plan.first_try(*repair)]
+    left_out = [phone for phone, named in dropped if not plan.second_try(phone, named)]
+    return plan.tally(), left_out
