@@ -1,6 +1,6 @@
 import random { Rng }
 import ./fixtures { crate_of, one_spare_screen, sell, strip }
-import ./plain_replay { plain_replay }
+import ./plain_replay { plain_first_tries, plain_replay }
 import ./random_crates { random_crate }
 
 fn repair(id: Str, part: Str, donor: Str) -> OldRepair {
@@ -67,7 +67,44 @@ test "of two spares at the same price, the one that's listed first is bought" {
     == sell([("screen", :spare(0)), ("battery", :donor(0))])
 }
 
-// The real module may be less careful than its stand-in. So a repair may leave out a part, ask for
+// The old module names no donor, so with no spares the first try fails.
+fn bare_repair(id: Str) -> OldRepair { OldRepair { id, donors: Map() } }
+
+test "a second try takes from the open donor that's first in the crate, not the first opened" {
+  crate = crate_of([
+    "a,Mini,battery", "b,Maxi,battery", "c,Mini,battery", "d,Mini,board", "e,Maxi,board",
+    "f,Mini,screen",
+  ])
+
+  replayed =
+    OldPlan.replay(crate, [bare_repair("f"), repair("d", "board", "c"), repair("e", "board", "b")])
+  expect replayed.dropped.is_empty()
+  expect replayed.draft.plan().fates[0] == :shelve
+  expect replayed.draft.plan().fates[5] == sell([("screen", :donor(1))])
+}
+
+test "a second try only opens a phone for a part that it's named for" {
+  crate = crate_of(["a,Mini,battery", "b,Mini,screen+board"])
+  replayed = OldPlan.replay(crate, [repair("b", "board", "a")])
+  expect replayed.dropped.is_empty()  // From the inside out, the board opens a.
+
+  expect OldPlan.replay(crate, [repair("b", "battery", "a")]).dropped == ["b"]
+}
+
+test "a dropped phone that's been stripped gets no second try, and stays left out" {
+  crate = crate_of(["a,Mini,battery", "b,Mini,screen", "c,Mini,board", "d,Mini,board"])
+  replayed =
+    OldPlan.replay(crate, [bare_repair("b"), repair("c", "board", "b"), repair("d", "board", "a")])
+  expect replayed.dropped == ["b"] and replayed.draft.plan().fates[1] == strip([("board", 2)])
+}
+
+test "a phone that a second try finishes isn't left out, though it was dropped twice" {
+  crate = crate_of(["a,Mini,battery", "b,Mini,screen", "c,Mini,board"])
+  repairs = [bare_repair("b"), bare_repair("b"), repair("c", "board", "a")]
+  expect OldPlan.replay(crate, repairs).dropped.is_empty()
+}
+
+// Another module may be less careful than this one. So a repair may leave out a part, ask for
 // one that it doesn't need, or name any donor, though it's usually one of the first three phones.
 fn random_repair(crate: Crate, edit rng: Rng) -> OldRepair {
   phone = crate.phones[rng.below(crate.phones.size)]
@@ -80,12 +117,33 @@ fn random_repair(crate: Crate, edit rng: Rng) -> OldRepair {
   OldRepair { id: phone.id, donors }
 }
 
+fn random_repairs(crate: Crate, seed: Int) -> List<OldRepair> {
+  var rng = random.stream(seed, 1)
+  List.filled_by(crate.phones.size, _ => random_repair(crate, edit rng))
+}
+
 test "whatever the old module answers, the replay makes and drops what a plain one does" {
   seed = each(0..2_000)
   crate = random_crate(seed, 3 + seed % 10)
-  var rng = random.stream(seed, 1)
-  repairs = List.filled_by(crate.phones.size, _ => random_repair(crate, edit rng))
+  repairs = random_repairs(crate, seed)
 
   replayed = OldPlan.replay(crate, repairs)
   expect (replayed.draft.plan().fates, replayed.dropped) == plain_replay(crate, repairs)
+}
+
+test "second tries change no finished repair, and open no phone that wasn't named" {
+  seed = each(0..500)
+  crate = random_crate(seed, 10 + seed % 30)
+  repairs = random_repairs(crate, seed)
+
+  (before, _) = plain_first_tries(crate, repairs)
+  after = OldPlan.replay(crate, repairs).draft.plan().fates
+  for at, fate in after {
+    if before[at] is :sell(_) { expect fate == before[at] }
+    if before[at] is :shelve and fate is :strip(taken) {
+      expect taken.any((part, receiver) => repairs.any(repair => {
+        repair.id == crate.phones[receiver].id and repair.donors.get(part) == crate.phones[at].id
+      }))
+    }
+  }
 }
