@@ -83,6 +83,13 @@ test "a second try takes from the open donor that's first in the crate, not the 
   expect replayed.draft.plan().fates[5] == sell([("screen", :donor(1))])
 }
 
+test "a donor that this attempt opened takes its place in the crate's order too" {
+  crate = crate_of(["a,Mini,", "b,Mini,", "c,Mini,screen", "d,Mini,screen+board"])
+  (for_c, for_d) = each(("a", "b"), ("b", "a"))
+  replayed = OldPlan.replay(crate, [repair("c", "screen", for_c), repair("d", "screen", for_d)])
+  expect replayed.draft.plan().fates[3] is :sell(sources) and sources["board"] == :donor(0)
+}
+
 test "a second try only opens a phone for a part that it's named for" {
   crate = crate_of(["a,Mini,battery", "b,Mini,screen+board"])
   replayed = OldPlan.replay(crate, [repair("b", "board", "a")])
