@@ -175,6 +175,16 @@ pub fn Draft.cheapest_spare(self, need: Need) -> Source? {
   :spare(try @slot(need).spares.first_where(at => @cost(need, :spare(at)) is not none))
 }
 
+// Each phone that was to be sold in `earlier` still is, with the same parts from the same places.
+pub spec fn Draft.keeps_repairs_of(self, earlier: Draft) -> Bool {
+  identical(@crate, earlier.crate)
+    and identical(@slots, earlier.slots)
+    and @units.size == earlier.units.size
+    and every at, unit in earlier.units {
+      if unit.sources is not none { identical(@units[at], unit) }
+    }
+}
+
 // Repairs a shelved phone, asking `choose` for each part. If the phone isn't shelved or a part
 // can't be had, it changes nothing and returns false.
 pub fn Draft.repair(
@@ -183,6 +193,8 @@ pub fn Draft.repair(
   choose: fn(Draft, Need) -> Source?,
   order: Order = :outside_in,
 ) -> Bool {
+  claim @keeps_repairs_of(old self)
+
   if not @is_shelved(phone) { return false }
 
   var sources = List<Source>()

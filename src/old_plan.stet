@@ -55,6 +55,8 @@ fn first_try(edit draft: Draft, repair: Repair) -> Bool {
 
 // Returns the phones that are finished.
 fn second_tries(edit draft: Draft, dropped: [Repair]) -> Set<Size> {
+  claim draft.keeps_repairs_of(old draft)
+
   var open = OpenDonors(draft), finished = Set<Size>()
   for repair in dropped {
     if attempt(edit draft, repair, open, :outside_in)
