@@ -27,8 +27,13 @@ That prints, in part:
     PROFIT             Old plan  Chosen plan
       Profit (zł)       1392.49      2037.99
 
+The old plan is the old module's repairs as they'd turn out at the bench. One that's dropped for lack
+of a part gets a second try after the rest, taking each part from its named donor, or else an open
+donor, or else the cheapest spare, first from the outside in and then from the inside out. A
+technician who worked around more of the old module's mistakes would see a smaller gain.
+
 `--rounds N` bounds the search. The default, 500,000, takes 5 to 10 seconds for 1,000 phones, and in
-a trial came within 0.5% of a search twenty times as long. Larger crates gain more from more rounds.
+three trials came within 0.7% of a search twenty times as long. Larger crates gain more from more rounds.
 The plan isn't always the best possible. The same files and rounds give the same one, as long as the
 old module gives the same answer. The stand-in does, but Python that loops over a set of names may not.
 
@@ -48,8 +53,9 @@ Join broken parts with `+`, as in `board+camera`, and leave the cell empty if th
   With no `stock`, there are as many as are wanted.
 
 **The old module** is legacy/refurb.py, which is built into the program. **It's a stand-in, with
-made-up models and prices.** To use the real one, put it there, adapt the calls in src/legacy.py and
-build again. The examples, and the tests that call Python, use the stand-in's models.
+made-up models and prices.** For this project, it is the old module. To use another, put it there,
+adapt the calls in src/legacy.py and build again. The examples, and the tests that call Python, use
+the stand-in's models.
 
 ## What's proved
 **Checked on every run,** for both plans, by a check that's proved to let through just the plans that
@@ -64,15 +70,18 @@ keep these rules. If a plan ever failed it, the program would stop without print
 **Proved:** the search always ends. And in every run that gets as far as choosing a plan:
 - Both plans' sales, spares, minutes, labor and profit are as NOTES.md defines them, to the grosz.
   Each spare that's fitted is paid for, and no other. src/costing.stet has the definitions.
-- The chosen plan never earns less than the old plan as it was replayed, and is that plan unless it
-  earns strictly more.
+- Second tries change no old repair that's already finished. It keeps the same parts from the same
+  places.
+- The chosen plan never earns less than the old plan as it was replayed, second tries included, and
+  is that plan unless it earns strictly more.
 - The chosen plan never loses money, or earns less than selling only the phones that already work.
 - Reading the workshop gives each model just the price, required parts and fits that came from Python.
 
 **Only tested,** since the proofs start from the values that were read, and stop before printing:
-- *Replaying the old module's answer as a plan* (NOTES.md says how). The replay matches a plain one
-  on 2,000 generated crates with arbitrary answers. A script also works out the old plan's column and
-  its dropped repairs from the old module's own answer.
+- *Replaying the old module's answer as a plan* (NOTES.md says how), including which second tries
+  succeed and where their parts come from. The replay matches a plain one on 2,000 generated crates
+  with arbitrary answers. A script also works out the old plan's column and its dropped repairs from
+  the old module's own answer. Another runs 100,000 phones, half of which need a second try.
 - *Printing.* That script follows the printed instructions part by part. It checks each line,
   including who a part is for and each phone's minutes, and every row of the table. It runs in 100
   generated workshops, and in the example one with up to 20,000 phones.
