@@ -13,6 +13,11 @@ None.
    already work.
 6. A second try keeps rules 1 to 3, and changes no old repair that's already finished: that one
    still gets the same parts from the same places.
+7. Neither plan exceeds a limit on bench minutes or on cash for spares, both as the table counts
+   them. Reaching one exactly is allowed. All of the other rules hold under limits.
+8. What's carried forward is exactly what's left: no sold phone, no taken or destroyed part shown as
+   working, and no working part lost.
+9. The file for what's left never replaces one that exists, and a run that fails leaves no new file.
 
 ## Other rules
 - The stand-in, legacy/refurb.py, is the old module for this project. Both file formats stay.
@@ -49,6 +54,13 @@ None.
 - A second try that succeeds is kept even if it loses money, and is costed like any other repair.
 - Dropped repairs are listed after the profit. A phone that a second try finishes isn't listed, even
   if the old module asked for its repair twice.
+- Under limits, each of the old plan's attempts finds its parts as if there were none. If it finds
+  them all, but the plan so far would then exceed a limit, it's undone like one that lacks a part.
+- An old repair that stays dropped, and had any attempt undone for a limit, is listed only under
+  `LEFT OUT OF THE OLD PLAN, FOR LACK OF TIME OR CASH`, which comes last. If the old module asked
+  for a phone twice, each request is judged by its own attempts.
+- A limit is written in plain digits, with no sign, exponent or separator. An amount's dot needs a
+  digit on both sides, and at most two after it, so `1.500` is refused. Minutes have no upper bound.
 - The old plan is kept unless another earns strictly more.
 - An amount is at most 1,000,000 zł and a time at most 10,000 minutes, which keeps any real crate's
   totals far from overflowing. If one ever did, the program would stop without printing a plan.
@@ -57,3 +69,12 @@ None.
   its header. A second `id`, `model` or `broken` column is refused.
 - Two ids count as the same if they look alike, as when they differ only in invisible characters,
   in the kind or width of a gap, or in how an accent is encoded. `p1` and `P1` are two phones.
+- Several crate files are one crate, in the order given. An id can't repeat across them either.
+- What's left is the chosen plan's shelved phones and donors, in the crate's order. A donor with no
+  working part is scrap, and isn't listed. A shelved phone is listed even if nothing in it works.
+- The file for what's left has commas and LF line endings. Its ids are written just as they were
+  read, so one that starts with `=` isn't marked as text for a spreadsheet.
+- That file is saved before the plan is printed, and removed again if printing fails. A run that's
+  killed while it prints leaves the whole file behind.
+- A carried phone is an ordinary broken phone, and opening it is paid for again. Spare stock comes
+  from the workshop file each time.
