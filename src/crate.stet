@@ -61,6 +61,26 @@ pub fn Crate.read(text: Str, take workshop: Workshop) -> Crate {
   Crate { workshop, phones }
 }
 
+pub data CrateFile { name: Text, phones: List<Phone> }
+
+// Makes one crate of several files' phones, in the order given.
+pub fn Crate.join(take files: List<CrateFile>, take workshop: Workshop) -> Crate {
+  var phones = List<Phone>(), file_names = Map<Text, Text>()
+  for file in take files {
+    for phone in take file.phones {
+      id = appearance(phone.id)
+      if file_names.get(id) is some(earlier) {
+        fail Mistake { message: "{file.name}: {phone.id} is already listed in {earlier}" }
+      }
+
+      file_names[id] = file.name
+      phones.push(phone)
+    }
+  }
+
+  Crate { workshop, phones }
+}
+
 // What a technician sees of an id. One that's pasted into a spreadsheet may bring more with it.
 fn appearance(id: Str) -> Text {
   var visible = ""

@@ -1,10 +1,10 @@
-// donors [--rounds N] WORKSHOP CRATE
+// donors [--rounds N] WORKSHOP CRATE...
 import cli
 import glue
 import io
 import system
 import ./choice
-import ./crate { Crate }
+import ./crate { Crate, CrateFile }
 import ./legacy { Legacy }
 import ./old_plan { OldPlan, UnknownPhone }
 import ./report
@@ -13,12 +13,22 @@ import ./workshop { Mistake, Workshop }
 // Chooses which broken phones to strip and which to repair.
 data Options {
   workshop: cli.File,      // labor, teardowns and spares, as JSON
-  crate: cli.File,         // the phones and their faults, as CSV
+  crates: CrateFiles,      // the phones and their faults, as CSV
   rounds: Size = 500_000,  // how many changes the search tries
 }
 
+type CrateFiles = List<cli.File> where it.size > 0
+
 Options is cli.Cli {
-  workshop as "WORKSHOP", crate as "CRATE", rounds as "--rounds N"
+  workshop as "WORKSHOP", crates as "CRATE", rounds as "--rounds N"
+}
+
+fn read_crate_file(file: cli.File, workshop: Workshop) -> CrateFile {
+  crate = Crate.read(io.read_text(file.path()), workshop) catch Mistake(e) {
+    fail Mistake { message: "{file}: {e.message}" }
+  }
+
+  CrateFile { name: "{file}", phones: crate.phones }
 }
 
 fn plan_crate(options: Options) -> Text {
@@ -26,10 +36,7 @@ fn plan_crate(options: Options) -> Text {
     fail Mistake { message: "{options.workshop}: {e.message}" }
   }
 
-  crate = Crate.read(io.read_text(options.crate.path()), workshop) catch Mistake(e) {
-    fail Mistake { message: "{options.crate}: {e.message}" }
-  }
-
+  crate = Crate.join(options.crates.map(file => read_crate_file(file, workshop)), workshop)
   old_repairs = Legacy.choose_donors(old_plan.handsets(crate))
   replayed = OldPlan.replay(Frozen.of(crate), old_repairs)
   report.report(choice.choose(replayed.draft, options.rounds), replayed.dropped)

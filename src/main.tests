@@ -78,6 +78,51 @@ test "instructions that couldn't be written aren't a success" {
   expect run_on("a,Wrobel 3,") == 3 and Log.lines[0].starts_with("donors: the output is incomplete")
 }
 
+// Runs a command line, with the example workshop before it.
+fn run(line: Str) -> u8 {
+  Fs.files["workshop.json"] = copy example_workshop
+  Env.arguments = ["workshop.json"]
+  for word in line.words() { Env.arguments.push(word) }
+  main()
+}
+
+fn write_crate(name: Str, rows: [Text]) {
+  Fs.files[name] = concat(["id,model,broken\n", rows.join("\n")])
+}
+
+test "several files are one crate, in the order given, each with its own header and separator" {
+  write_crate("b.csv", ["z,Wrobel 3,", "x,Wrobel 4,"])
+  write_crate("empty.csv", [])
+  Fs.files["a.csv"] = concat(["broken;note;model;id\r\n;rysa, z tyłu;Sokol 8;y\r\n"])
+  expect run("b.csv empty.csv a.csv --rounds 0") == 0
+  expect Stdout.out.starts_with(
+    "SELL AS IS\n  z (Wrobel 3), 180.00 zł\n  x (Wrobel 4), 260.00 zł\n  y (Sokol 8), 520.00 zł\n\n"
+  )
+}
+
+test "an id that repeats across files is named with both, even if it only looks the same" {
+  id = each("p 1", "p\u{a0}1")
+  write_crate("a.csv", ["p 1,Wrobel 3,"])
+  write_crate("b.csv", ["P 1,Wrobel 3,"])
+  write_crate("c.csv", ["{id},Sokol 8,port"])
+  expect run("a.csv b.csv c.csv") == 2 and complained("c.csv: {id} is already listed in a.csv")
+}
+
+test "a file can't be given twice" {
+  write_crate("a.csv", ["p,Wrobel 3,"])
+  expect run("a.csv a.csv") == 2 and complained("a.csv: p is already listed in a.csv")
+}
+
+test "a mistake in a later file names that file" {
+  write_crate("a.csv", ["p,Wrobel 3,"])
+  write_crate("b.csv", ["q,Wrobel 3,", "q,Wrobel 3,"])
+  expect run("a.csv b.csv") == 2 and complained("b.csv: q is listed twice")
+}
+
+test "at least one crate file is needed" {
+  expect run("") == 2 and Stdout.out == "" and Log.lines[0].contains("CRATE")
+}
+
 fn output_for(rows: [Text]) -> Text {
   expect run_on(rows.join("\n"), rounds: 100_000) == 0
   Stdout.out.utf8_lossy()
