@@ -61,6 +61,17 @@ pub fn Crate.read(text: Str, take workshop: Workshop) -> Crate {
   Crate { workshop, phones }
 }
 
+// Writes a crate's file. A program reads it back, so no id is altered to suit a spreadsheet.
+pub fn csv_of(phones: [Phone]) -> Text {
+  var out = csv.Writer.for_programs(',', line_ending: :lf)
+  out.write_header<Row>()
+  for phone in phones {
+    out.write_row([phone.id, phone.model.name, phone.broken.join("+")])
+  }
+
+  out.take_text()
+}
+
 pub data CrateFile { name: Text, phones: List<Phone> }
 
 // Makes one crate of several files' phones, in the order given.

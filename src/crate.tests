@@ -1,3 +1,4 @@
+import random
 import ./fixtures { catalog, crate_of, workshop_json, workshop_with }
 
 test "a phone may have any number of broken parts" {
@@ -121,4 +122,50 @@ test "a column that's needed can't be given twice" {
   (name, cell) = each(("id", "b"), ("model", "Maxi"), ("broken", "board"))
   heading = each("{name}", " {name}\t", "\"{name}\"")
   expect read_columns(with_column(one_phone, heading, cell)) fails Mistake { .. }
+}
+
+test "a crate's file has a header, even with no phones" {
+  expect csv_of([]) == "id,model,broken\n"
+  expect csv_of(crate_of(["a,Mini,", "\"b,\"\"1\"\"\",Maxi,screen + board"]).phones)
+    == "id,model,broken\na,Mini,\n\"b,\"\"1\"\"\",Maxi,screen+board\n"
+}
+
+// Each of these means something to a reader of CSV, to its guess of the separator or to a
+// spreadsheet.
+const awkward: List<Text> = [
+  ",",
+  ";",
+  "|",
+  "\t",
+  "\"",
+  "\n",
+  "\r",
+  "\r\n",
+  " ",
+  "=",
+  "'",
+  "\\",
+  "#",
+  "\u{feff}",
+  "\u{a0}",
+  "ż",
+  "1",
+  "a;b\n",
+  "a|b|c|d\n",
+  "id;model;broken\n",
+]
+
+test "every id that can be read is read back unchanged from the file that's written" {
+  var rng = random.new(each(0..3_000))
+  rows = List.filled_by(rng.between(1, 3), at => {
+    var pieces = List.filled_by(rng.below(12), _ => awkward[rng.below(awkward.size)])
+    pieces.insert(rng.below(pieces.size + 1), "p{at}")
+    "Mini,screen+board,\"{pieces.join("").replace("\"", "\"\"")}\"\n"
+  })
+
+  // Ordinary rows come first here, so that the separator isn't in doubt.
+  ordinary = List.filled_by(20, at => "Mini,,q{at}\n")
+  crate = Crate.read("model,broken,id\n" + (ordinary + rows).join(""), workshop_with())
+  phones = crate.phones[ordinary.size..]
+  expect Crate.read(csv_of(phones), workshop_with()).phones == phones
 }
