@@ -1,10 +1,11 @@
-// donors [--rounds N] WORKSHOP CRATE...
+// donors [--rounds N] [--rest FILE] WORKSHOP CRATE...
 import cli
 import glue
 import io
 import system
-import ./choice
-import ./crate { Crate, CrateFile }
+import ./choice { Choice }
+import ./crate { Crate, CrateFile, csv_of }
+import ./leftovers { leftovers }
 import ./legacy { Legacy }
 import ./old_plan { OldPlan, UnknownPhone }
 import ./report
@@ -15,12 +16,13 @@ data Options {
   workshop: cli.File,      // labor, teardowns and spares, as JSON
   crates: CrateFiles,      // the phones and their faults, as CSV
   rounds: Size = 500_000,  // how many changes the search tries
+  rest: cli.File?,         // save the shelved phones and the donors as a crate, in a new file
 }
 
 type CrateFiles = List<cli.File> where it.size > 0
 
 Options is cli.Cli {
-  workshop as "WORKSHOP", crates as "CRATE", rounds as "--rounds N"
+  workshop as "WORKSHOP", crates as "CRATE", rounds as "--rounds N", rest as "--rest FILE"
 }
 
 fn read_crate_file(file: cli.File, workshop: Workshop) -> CrateFile {
@@ -31,7 +33,9 @@ fn read_crate_file(file: cli.File, workshop: Workshop) -> CrateFile {
   CrateFile { name: "{file}", phones: crate.phones }
 }
 
-fn plan_crate(options: Options) -> Text {
+data Planned { choice: Choice, text: Text }
+
+fn plan_crate(options: Options) -> Planned {
   workshop = Workshop.read(io.read(options.workshop.path()), Legacy.catalog()) catch Mistake(e) {
     fail Mistake { message: "{options.workshop}: {e.message}" }
   }
@@ -39,16 +43,58 @@ fn plan_crate(options: Options) -> Text {
   crate = Crate.join(options.crates.map(file => read_crate_file(file, workshop)), workshop)
   old_repairs = Legacy.choose_donors(old_plan.handsets(crate))
   replayed = OldPlan.replay(Frozen.of(crate), old_repairs)
-  report.report(choice.choose(replayed.draft, options.rounds), replayed.dropped)
+  plans = choice.choose(replayed.draft, options.rounds)
+  Planned { text: report.report(plans, replayed.dropped), choice: plans }
 }
 
 fn complain(exit_code: u8, message: Str) -> u8 {
   io.report(exit_code, "donors: {system.unquoted_line(message)}")
 }
 
+fn complain_of_rest(e: io.Error) -> u8 {
+  complain(if e.reason is :exists { 2 } else { 3 }, "{e.unquoted()}")
+}
+
+// Saving checks this too, but only after the search.
+fn refuse_existing(path: Path) {
+  if io.exists(path) { fail io.error(path, :exists) }
+}
+
+fn print(text: Str) -> u8 {
+  io.write_stdout(text) catch e { return complain(3, "the output is incomplete: {e}") }
+  0
+}
+
+// A save can fail in its last sync, when the file is already there. One that holds anything else
+// is another program's.
+fn save_or_leave_nothing(path: Path, text: Str) {
+  io.save_new(path, text) catch e {
+    if e.reason is not :exists and io.exists(path) and io.read(path) == text.bytes {
+      io.remove(path)
+    }
+
+    fail e
+  }
+}
+
+// The file comes first, since it can be taken back and a printed plan can't.
+fn save_and_print(path: Path, rest: Str, text: Str) -> u8 {
+  save_or_leave_nothing(path, rest) catch e { return complain_of_rest(e) }
+  exit_code = print(text)
+  if exit_code != 0 {
+    io.remove(path) catch e { return complain_of_rest(e) }
+  }
+
+  exit_code
+}
+
 fn main() -> u8 {
   options = cli.read<Options>("donors") catch e { return cli.report(e) }
-  text = plan_crate(options) catch failure {
+  if options.rest is some(file) {
+    refuse_existing(file.path()) catch e { return complain_of_rest(e) }
+  }
+
+  planned = plan_crate(options) catch failure {
     return match failure {
       Mistake(e) => complain(2, e.message)
       io.Error(e) => complain(2, "{e.unquoted()}")
@@ -57,6 +103,6 @@ fn main() -> u8 {
     }
   }
 
-  io.write_stdout(text) catch e { return complain(3, "the output is incomplete: {e}") }
-  0
+  file = options.rest else return print(planned.text)
+  save_and_print(file.path(), csv_of(leftovers(planned.choice.chosen.plan)), planned.text)
 }

@@ -5,7 +5,7 @@ import ./legacy { OldRepair }
 const example_workshop: [u8] = embed "../examples/workshop.json"
 
 with Env = FakeEnv.new(),
-  Fs, Disk = FakeDisk.new(),
+  Fs, Disk, FileInfo, FileControl = FakeDisk.new(),
   Log = FakeLog.new(),
   Stdout, Console = FakeStdout.new()
 
@@ -121,6 +121,63 @@ test "a mistake in a later file names that file" {
 
 test "at least one crate file is needed" {
   expect run("") == 2 and Stdout.out == "" and Log.lines[0].contains("CRATE")
+}
+
+const one_to_carry: List<Text> = ["a,Wrobel 3,", "b,Sokol 8,board+back"]
+const carried = "id,model,broken\nb,Sokol 8,back+board\n"
+
+test "saving what's left changes nothing that's printed" {
+  write_crate("crate.csv", one_to_carry)
+  expect run("crate.csv --rounds 100") == 0
+  printed = Stdout.out.utf8_lossy()
+  expect run("crate.csv --rounds 100 --rest rest.csv") == 0
+  expect Stdout.out.utf8_lossy() == printed + printed and Fs.files["rest.csv"] == carried.bytes
+}
+
+test "an existing file is refused before any planning, even if it's the crate" {
+  write_crate("crate.csv", one_to_carry)
+  Fs.files["rest.csv"] = []
+  name = each("rest.csv", "crate.csv")
+  before = copy Fs.files[name]
+  expect run("crate.csv --rest {name}") == 2 and complained("{name}: it already exists")
+  expect Fs.files[name] == before
+  expect Legacy.choose_donors never called
+}
+
+test "a file that appears during the search is kept too, even if it holds the same" {
+  Fs.files["rest.csv"] = copy carried.bytes
+  expect save_and_print("rest.csv", carried, "the plan") == 2
+  expect complained("rest.csv: it already exists") and Fs.files["rest.csv"] == carried.bytes
+}
+
+test "a file that can't be written is named, and no plan is printed" {
+  write_crate("crate.csv", one_to_carry)
+  Fs.denied = ["denied.csv"]
+  Fs.free_bytes = 0
+  name = each("denied.csv", "nowhere/rest.csv", "no_room.csv")
+  expect run("crate.csv --rounds 0 --rest {name}") == 3
+  expect Stdout.out == "" and Log.lines[0].starts_with("donors: {name}: ")
+  expect Fs.files.keys() == ["crate.csv", "workshop.json"]
+}
+
+test "a run that fails leaves no new file, whether in reading or in printing" {
+  (row, exit_code) = each(("a,Wrobel 3,coil", u8(2)), ("a,Wrobel 3,board", u8(3)))
+  write_crate("crate.csv", [row])
+  Stdout.lost = true
+  expect run("crate.csv --rounds 0 --rest rest.csv") == exit_code
+  expect Fs.files.keys() == ["crate.csv", "workshop.json"]
+}
+
+test "whichever step of saving fails, there's a plan and its file, or neither" {
+  write_crate("crate.csv", one_to_carry)
+  Fs.failing_changes = [each(0..10)]
+  exit_code = run("crate.csv --rounds 0 --rest rest.csv")
+  if exit_code == 0 {
+    expect Stdout.out.starts_with("SELL AS IS") and Fs.files["rest.csv"] == carried.bytes
+  } else {
+    expect exit_code == 3 and Stdout.out == "" and Log.lines[0].starts_with("donors: rest.csv: ")
+    expect Fs.files.keys() == ["crate.csv", "workshop.json"]
+  }
 }
 
 fn output_for(rows: [Text]) -> Text {
