@@ -4,8 +4,9 @@
 // both, reaching the battery destroys the screen.
 import ./crate { Crate }
 import ./legacy { Catalog, Listing }
+import ./limits { CashLimit, Limits, MinuteLimit }
 import ./plan { Fate, Source }
-import ./workshop { Workshop }
+import ./workshop { Price, Workshop }
 
 fn listing(zloty: Int, take parts: List<(Text, List<Text>)>) -> Listing {
   Listing { price_in_grosze: zloty * 100, parts: Map.of_pairs(parts) }
@@ -42,3 +43,10 @@ pub fn crate_of(rows: [Text], spares: Str = "") -> Frozen<Crate> {
 
 pub fn sell(take sources: List<(Text, Source)>) -> Fate { :sell(Map.of_pairs(sources)) }
 pub fn strip(take receivers: List<(Text, Size)>) -> Fate { :strip(Map.of_pairs(receivers)) }
+
+pub fn limits_of(minutes: Int? = none, cash: Price? = none) -> Limits {
+  Limits {
+    minutes: minutes.map(count => MinuteLimit.read("{count}") else panic("it's 0 or more")),
+    cash: cash.map(amount => CashLimit { amount }),
+  }
+}
