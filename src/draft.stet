@@ -1,7 +1,8 @@
 // A plan that's being worked on. Repairs can be added and canceled quickly, since parts and models
-// are numbered here, and the profit is kept up to date.
+// are numbered here, and the profit and the cost are kept up to date.
 import ./accounts { repair_minutes }
 import ./crate { Crate, Phone }
+import ./limits { Cost, Limits }
 import ./plan { Fate, Plan, Source }
 import ./workshop { Model, Workshop, Zloty }
 
@@ -14,7 +15,7 @@ fn labor_for(minutes: Int, workshop: Workshop) -> Worth { workshop.hourly_rate.u
 // One part of one model. Its number is its position in the model's parts.
 data Slot {
   name: Text,
-  removal_cost: Worth,
+  remove_minutes: Int,
   clashes: List<Size>,       // A donor that gives any of these can't also give this one.
   donor_slots: List<Size?>,  // For each model, its slot whose part fits here.
   spares: List<Size>,        // Those that fit here, cheapest first.
@@ -25,7 +26,7 @@ fn slots_of(model: Model, workshop: Workshop) -> List<Slot> {
   spares = workshop.spares
   model.parts.map((name, part) => Slot {
     name,
-    removal_cost: labor_for(part.remove_minutes, workshop),
+    remove_minutes: part.remove_minutes,
     clashes: positions_where(names, other => {
       other == name or part.destroys.has(other) or model.parts[other].destroys.has(name)
     }),
@@ -53,10 +54,11 @@ data Gift { slot: Size, receiver: Size }
 // One phone of the crate. It never has both sources and gifts.
 data Unit {
   model: Size,
-  opening_cost: Worth,
-  is_reusable: List<Bool>,        // For each slot, whether its part works and comes out whole.
-  needs: List<Size>,              // The slots that a repair has to fill.
-  margin: Worth,                  // What a repair earns, before the cost of getting its parts.
+  open_minutes: Int,
+  is_reusable: List<Bool>,  // For each slot, whether its part works and comes out whole.
+  needs: List<Size>,        // The slots that a repair has to fill.
+  price: Zloty,
+  repair_cost: Cost,              // This leaves out the cost of getting the parts.
   sources: List<Source>? = none,  // If it's to be sold, a source for each need.
   gifts: List<Gift> = [],
 }
@@ -66,17 +68,21 @@ fn unit_of(phone: Phone, workshop: Workshop) -> Unit {
   replaced = phone.parts_to_replace()
   Unit {
     model: workshop.models.keys().find(model.name) else panic("a phone's model is the workshop's"),
-    opening_cost: labor_for(model.open_minutes, workshop),
+    open_minutes: model.open_minutes,
     is_reusable: model.parts.map(
       (name, part) => not phone.broken.has(name) and not part.destroys.has(name)
     ),
     needs: positions_where(model.parts.keys(), name => replaced.has(name)),
-    margin: worth_of(model.price) - labor_for(repair_minutes(model, replaced), workshop),
+    price: model.price,
+    repair_cost: Cost { minutes: repair_minutes(model, replaced) },
   }
 }
 
+// It may exceed its limits, so whoever adds a repair has to ask `is_within_limits`.
 pub type Draft {
   pub readonly crate: Frozen<Crate>,
+  pub readonly limits: Limits,
+  pub readonly used: Cost = Cost {},
   pub readonly profit: i128 = 0,  // A Worth, but a huge crate can take it past an Int.
   slots: List<List<Slot>>,        // For each model.
   units: List<Unit>,
@@ -84,14 +90,31 @@ pub type Draft {
 }
 
 // Every phone starts on the shelf.
-pub fn Draft.new(take crate: Frozen<Crate>) -> Draft {
+pub fn Draft.new(take crate: Frozen<Crate>, take limits: Limits = Limits {}) -> Draft {
   workshop = crate.workshop
   Draft {
     slots: workshop.models.map((_, model) => slots_of(model, workshop)),
     units: crate.phones.map(phone => unit_of(phone, workshop)),
     bought: List.filled(workshop.spares.size, 0),
     crate,
+    limits,
   }
+}
+
+pub fn Draft.is_within_limits(self) -> Bool { @limits.allow(@used) }
+
+pub fn Draft.expense(self, cost: Cost) -> Worth {
+  labor_for(cost.minutes, @crate.workshop) + worth_of(cost.spares)
+}
+
+fn Draft.pay(edit self, cost: Cost) {
+  @profit -= @expense(cost)
+  @used.minutes += cost.minutes
+  @used.spares += cost.spares
+}
+
+fn Draft.refund(edit self, cost: Cost) {
+  @pay(Cost { minutes: -cost.minutes, spares: -cost.spares })
 }
 
 // One of the parts that a phone's repair needs. They're numbered from 0, from the outside in.
@@ -149,7 +172,7 @@ fn Unit.has_left(self, number: Size, slot: Slot) -> Bool {
 }
 
 // What it would cost to get the part from there, or none if it can't be had.
-pub fn Draft.cost(self, need: Need, source: Source) -> Worth? {
+pub fn Draft.cost(self, need: Need, source: Source) -> Cost? {
   match source {
     :donor(at) => {
       donor = @units[at]
@@ -157,12 +180,13 @@ pub fn Draft.cost(self, need: Need, source: Source) -> Worth? {
       from = try @slot(need).donor_slots[donor.model]
       slot = @slots[donor.model][from]
       if not donor.has_left(from, slot) { return none }
-      slot.removal_cost + if donor.gifts.is_empty() { donor.opening_cost } else { 0 }
+      opening = if donor.gifts.is_empty() { donor.open_minutes } else { 0 }
+      Cost { minutes: opening + slot.remove_minutes }
     }
     :spare(at) => {
       spare = @crate.workshop.spares[at]
       if spare.stock is some(stock) and @bought[at] >= stock { return none }
-      if @slot(need).spares.has(at) { worth_of(spare.price) } else { none }
+      if @slot(need).spares.has(at) { Cost { spares: spare.price } } else { none }
     }
   }
 }
@@ -210,7 +234,8 @@ pub fn Draft.repair(
 
   if order is :inside_out { sources.reverse() }
   @units[phone].sources = sources
-  @profit += @units[phone].margin
+  @profit += worth_of(@units[phone].price)
+  @pay(@units[phone].repair_cost)
   true
 }
 
@@ -218,13 +243,14 @@ pub fn Draft.repair(
 pub fn Draft.cancel(edit self, phone: Size) -> List<Source>? {
   sources = try @units[phone].sources.take()
   @release(phone, sources, :outside_in)
-  @profit -= @units[phone].margin
+  @profit -= worth_of(@units[phone].price)
+  @refund(@units[phone].repair_cost)
   sources
 }
 
 fn Draft.reserve(edit self, need: Need, source: Source) -> Bool {
   cost = @cost(need, source) else return false
-  @profit -= cost
+  @pay(cost)
   match source {
     :donor(at) => @units[at].gifts.push(@gift(need, at))
     :spare(at) => @bought[at] += 1
@@ -244,7 +270,7 @@ fn Draft.release(edit self, phone: Size, sources: [Source], order: Order) {
       :spare(at) => @bought[at] -= 1
     }
 
-    @profit += @cost(need, source) else panic("a part that was just released can be had again")
+    @refund(@cost(need, source) else panic("a part that was just released can be had again"))
   }
 }
 

@@ -33,7 +33,7 @@ test "the cheapest spare is bought until it runs out" {
   expect draft.plan().fates == [sell([("screen", :spare(1))]), sell([("screen", :spare(0))])]
 }
 
-test "whatever is tried, a draft keeps the rules and knows its profit" (seed: Int) {
+test "whatever is tried, a draft keeps the rules and knows its profit and its cost" (seed: Int) {
   crate = random_crate(seed, 6)
   sources = List.filled_by(6, at => Source.donor(at))
     + List.filled_by(crate.workshop.spares.size, at => Source.spare(at))
@@ -48,6 +48,7 @@ test "whatever is tried, a draft keeps the rules and knows its profit" (seed: In
     accounts = Accounts.of(draft.plan())
     expect draft.profit
       == worth_of(accounts.sales - accounts.spares) - labor_for(accounts.minutes, crate.workshop)
+    expect draft.used == Cost { minutes: accounts.minutes, spares: accounts.spares }
   }
 }
 

@@ -160,7 +160,7 @@ fn pick_source(draft: Draft, need: Need, donors: [Size], edit rng: Rng) -> Sourc
   sources = donors.map(donor => Source.donor(donor))
     + draft.fitting_spares(need).map(spare => Source.spare(spare))
   offers: List<(Source, Worth)> =
-    sources.filter_map(source => (source, try draft.cost(need, source)))
+    sources.filter_map(source => (source, draft.expense(try draft.cost(need, source))))
   (source, _) = try if rng.chance(detour_chance) {
     rng.choice(offers)
   } else {
