@@ -1,6 +1,7 @@
 // The most that a small crate can earn, found by trying every plan. This is written from the rules,
 // and calls none of the program's code.
 import ./crate { Crate, Phone }
+import ./limits { Limits }
 import ./plan { Source }
 
 data Fitting { phone: Size, part: Text, source: Source }
@@ -60,6 +61,11 @@ pub fn can_give(donor: Phone, taken: List<Text>, part: Text) -> Bool {
   if taken.has(part) or donor.broken.has(part) or not donor.model.parts.has(part) { return false }
   wanted = taken + [part]
   wanted.all(reached => wanted.all(each => not donor.model.parts[reached].destroys.has(each)))
+}
+
+pub fn exceeds(limits: Limits, minutes: Int, grosze: Int) -> Bool {
+  (limits.minutes is some(time) and minutes > time.count)
+    or (limits.cash is some(cash) and grosze > cash.amount.units)
 }
 
 fn profit_of(crate: Crate, is_sold: [Bool], fittings: [Fitting]) -> Int {

@@ -4,12 +4,15 @@
 import ./crate { Crate }
 import ./draft { Draft, Need, Order }
 import ./legacy { Handset, OldRepair }
+import ./limits { Limits }
 import ./open_donors { OpenDonors }
 import ./plan { Source }
 
 pub data OldPlan {
   draft: Draft,
-  dropped: List<Text>,  // The ids of the phones whose repairs can't be finished.
+  dropped: List<Text>,  // The ids of the phones whose repairs can't be finished for lack of a part.
+  // Those of the other dropped repairs, which had an attempt undone for a limit.
+  over_limit: List<Text>,
 }
 
 pub data UnknownPhone { id: Text }
@@ -22,14 +25,38 @@ pub fn handsets(crate: Crate) -> List<Handset> {
 // An old repair, with each phone as its position in the crate.
 data Repair { phone: Size, donors: Map<Text, Size> }
 
+// How an attempt at a repair ends. Unless it's finished, the draft is left as it was.
+type Outcome = finished | lacks_part | over_limit
+
+// A repair that its first try didn't finish.
+data Dropped { repair: Repair, was_over_limit: Bool }
+
 // Makes the repairs in order, and then gives those that were dropped a second try. A repair that
 // stays dropped costs nothing.
-pub fn OldPlan.replay(crate: Frozen<Crate>, repairs: [OldRepair]) -> OldPlan {
-  var draft = Draft(crate)
-  dropped = located(crate, repairs).filter(repair => not first_try(edit draft, repair))
-  finished = second_tries(edit draft, dropped)
-  left_out = dropped.filter(repair => not finished.has(repair.phone))
-  OldPlan { draft, dropped: left_out.map(repair => crate.phones[repair.phone].id) }
+pub fn OldPlan.replay(
+  crate: Frozen<Crate>,
+  repairs: [OldRepair],
+  limits: Limits = Limits {},
+) -> OldPlan {
+  var draft = Draft(crate, limits), dropped = List<Dropped>()
+  for repair in located(crate, repairs) {
+    outcome = first_try(edit draft, repair)
+    if outcome is not :finished {
+      dropped.push(Dropped { repair, was_over_limit: outcome is :over_limit })
+    }
+  }
+
+  finished = second_tries(edit draft, edit dropped)
+  dropped.retain(each => not finished.has(each.repair.phone))
+  OldPlan {
+    draft,
+    dropped: ids_of(crate, dropped.filter(each => not each.was_over_limit)),
+    over_limit: ids_of(crate, dropped.filter(each => each.was_over_limit)),
+  }
+}
+
+fn ids_of(crate: Crate, dropped: [Dropped]) -> List<Text> {
+  dropped.map(each => crate.phones[each.repair.phone].id)
 }
 
 fn located(crate: Crate, repairs: [OldRepair]) -> List<Repair> {
@@ -46,35 +73,54 @@ fn located(crate: Crate, repairs: [OldRepair]) -> List<Repair> {
   })
 }
 
+// The parts are found as if there were no limits, and only the whole repair is held to them.
+fn attempt(
+  edit draft: Draft,
+  phone: Size,
+  order: Order,
+  choose: fn(Draft, Need) -> Source?,
+) -> Outcome {
+  claim draft.keeps_repairs_of(old draft)
+
+  if not draft.repair(phone, choose, order) { return :lacks_part }
+  if draft.is_within_limits() { return :finished }
+  _ = draft.cancel(phone)
+  :over_limit
+}
+
 // A part that its named donor can't give is bought.
-fn first_try(edit draft: Draft, repair: Repair) -> Bool {
-  draft.repair(repair.phone, (now, need) => {
+fn first_try(edit draft: Draft, repair: Repair) -> Outcome {
+  attempt(edit draft, repair.phone, :outside_in, (now, need) => {
     named_donor(now, need, repair) else now.cheapest_spare(need)
   })
 }
 
-// Returns the phones that are finished.
-fn second_tries(edit draft: Draft, dropped: [Repair]) -> Set<Size> {
+// Returns the phones that are finished, and marks each repair that a limit stops.
+fn second_tries(edit draft: Draft, edit dropped: List<Dropped>) -> Set<Size> {
   claim draft.keeps_repairs_of(old draft)
 
   var open = OpenDonors(draft), finished = Set<Size>()
-  for repair in dropped {
-    if attempt(edit draft, repair, open, :outside_in)
-        or attempt(edit draft, repair, open, :inside_out) {
-      finished.add(repair.phone)
-      for donor in draft.donors(repair.phone) { open.file(draft, donor) }
+  for edit each in dropped {
+    for order in [Order.outside_in, Order.inside_out] {
+      outcome = second_try(edit draft, each.repair, open, order)
+      if outcome is :over_limit { each.was_over_limit = true }
+      if outcome is :finished {
+        finished.add(each.repair.phone)
+        for donor in draft.donors(each.repair.phone) { open.file(draft, donor) }
+        break
+      }
     }
   }
 
   finished
 }
 
-fn attempt(edit draft: Draft, repair: Repair, open: OpenDonors, order: Order) -> Bool {
-  draft.repair(repair.phone, (now, need) => {
+fn second_try(edit draft: Draft, repair: Repair, open: OpenDonors, order: Order) -> Outcome {
+  attempt(edit draft, repair.phone, order, (now, need) => {
     named_donor(now, need, repair)
       else open_donor(now, need, repair, open)
       else now.cheapest_spare(need)
-  }, order)
+  })
 }
 
 fn named_donor(draft: Draft, need: Need, repair: Repair) -> Source? {

@@ -1,7 +1,7 @@
 import random { Rng }
-import ./fixtures { crate_of, one_spare_screen, sell, strip }
+import ./fixtures { crate_of, limits_of, one_spare_screen, sell, strip }
 import ./plain_replay { plain_first_tries, plain_replay }
-import ./random_crates { random_crate }
+import ./random_crates { random_crate, random_limits }
 
 fn repair(id: Str, part: Str, donor: Str) -> OldRepair {
   OldRepair { id, donors: Map.of_pairs([(part, donor)]) }
@@ -111,6 +111,49 @@ test "a phone that a second try finishes isn't left out, though it was dropped t
   expect OldPlan.replay(crate, repairs).dropped.is_empty()
 }
 
+test "a repair that would exceed a limit is undone, and a later one may reach it exactly" {
+  crate = crate_of(["a,Mini,battery", "b,Mini,board", "c,Mini,screen"])
+  repairs = [repair("b", "board", "a"), repair("c", "screen", "a")]  // They take 39 and 24 minutes.
+  replayed = OldPlan.replay(crate, repairs, limits_of(minutes: 24))
+  expect replayed.draft.plan().fates
+    == [strip([("screen", 2)]), :shelve, sell([("screen", :donor(0))])]
+  expect replayed.dropped.is_empty() and replayed.over_limit == ["b"]
+}
+
+test "an attempt doesn't look for other parts to stay within a limit" {
+  // With the spare, it would take 18 minutes.
+  crate = crate_of(["a,Mini,board", "b,Mini,screen"], one_spare_screen)
+  expect OldPlan.replay(crate, [repair("b", "screen", "a")], limits_of(minutes: 23)).over_limit
+    == ["b"]
+}
+
+test "a repair that lacks a part isn't put down to a limit" {
+  crate = crate_of(["a,Mini,board", "b,Mini,battery"])
+  replayed = OldPlan.replay(crate, [repair("b", "battery", "a")], limits_of(minutes: 0, cash: 0))
+  expect replayed.dropped == ["b"] and replayed.over_limit.is_empty()
+}
+
+test "a second try goes on from the inside out when the outside in costs too much" {
+  spares = one_spare_screen + `, {"model": "Mini", "part": "battery", "price": 90}`
+  crate = crate_of(["a,Mini,board", "b,Mini,battery+screen"], spares)
+  replayed = OldPlan.replay(crate, [asks_for_both()], limits_of(cash: 40.50))
+  expect replayed.draft.plan().fates[1] == sell([("screen", :spare(0)), ("battery", :donor(0))])
+  expect replayed.over_limit.is_empty()
+}
+
+test "one attempt that's undone for a limit decides the list, though the others lack a part" {
+  // Only the last attempt finds every part.
+  crate = crate_of(["a,Mini,board", "b,Mini,battery+screen"], one_spare_screen)
+  last = OldPlan.replay(crate, [asks_for_both()], limits_of(cash: 40.49))
+  expect last.dropped.is_empty() and last.over_limit == ["b"]
+
+  // Only the first does, since c then takes the donor's screen.
+  others = crate_of(["a,Mini,battery", "b,Mini,screen+board", "c,Mini,screen"])
+  both = OldRepair { id: "b", donors: Map.of_pairs([("screen", "a"), ("board", "a")]) }
+  first = OldPlan.replay(others, [both, repair("c", "screen", "a")], limits_of(minutes: 30))
+  expect first.dropped.is_empty() and first.over_limit == ["b"]
+}
+
 // Another module may be less careful than this one. So a repair may leave out a part, ask for
 // one that it doesn't need, or name any donor, though it's usually one of the first three phones.
 fn random_repair(crate: Crate, edit rng: Rng) -> OldRepair {
@@ -133,18 +176,21 @@ test "whatever the old module answers, the replay makes and drops what a plain o
   seed = each(0..2_000)
   crate = random_crate(seed, 3 + seed % 10)
   repairs = random_repairs(crate, seed)
+  limits = each(Limits {}, random_limits(seed, crate.phones.size))
 
-  replayed = OldPlan.replay(crate, repairs)
-  expect (replayed.draft.plan().fates, replayed.dropped) == plain_replay(crate, repairs)
+  replayed = OldPlan.replay(crate, repairs, limits)
+  expect (replayed.draft.plan().fates, replayed.dropped, replayed.over_limit)
+    == plain_replay(crate, repairs, limits)
 }
 
 test "second tries change no finished repair, and open no phone that wasn't named" {
   seed = each(0..500)
   crate = random_crate(seed, 10 + seed % 30)
   repairs = random_repairs(crate, seed)
+  limits = each(Limits {}, random_limits(seed, crate.phones.size))
 
-  (before, _) = plain_first_tries(crate, repairs)
-  after = OldPlan.replay(crate, repairs).draft.plan().fates
+  (before, _) = plain_first_tries(crate, repairs, limits)
+  after = OldPlan.replay(crate, repairs, limits).draft.plan().fates
   for at, fate in after {
     if before[at] is :sell(_) { expect fate == before[at] }
     if before[at] is :shelve and fate is :strip(taken) {

@@ -1,37 +1,76 @@
 // The old plan as NOTES.md describes it, worked out slowly and by name. This calls none of the
 // program's code.
 import ./crate { Crate, Phone }
-import ./exhaustive { can_give, is_lost }
+import ./exhaustive { can_give, exceeds, is_lost }
 import ./legacy { OldRepair }
+import ./limits { Limits }
 import ./plan { Fate, Source }
 
 type Attempt = first | second_outside_in | second_inside_out
 
-// Returns each phone's fate, and the ids of the repairs that stay dropped.
-pub fn plain_replay(crate: Crate, repairs: [OldRepair]) -> (List<Fate>, List<Text>) {
-  (first_fates, dropped) = plain_first_tries(crate, repairs)
-  var fates = copy first_fates, left_out = dropped.map(repair => repair.id)
-  for repair in dropped {
-    fates = after_repair(crate, fates, repair, :second_outside_in)
-      else after_repair(crate, fates, repair, :second_inside_out)
-      else continue
-    left_out.retain(id => id != repair.id)
+// Returns each phone's fate, and the ids of the repairs that stay dropped: first those for lack of
+// a part, and then those for lack of time or cash.
+pub fn plain_replay(
+  crate: Crate,
+  repairs: [OldRepair],
+  limits: Limits,
+) -> (List<Fate>, List<Text>, List<Text>) {
+  (first_fates, dropped) = plain_first_tries(crate, repairs, limits)
+  var fates = copy first_fates, left_out = List<(Text, Bool)>(), finished = List<Text>()
+  for (repair, was_undone) in dropped {
+    found = [Attempt.second_outside_in, Attempt.second_inside_out].filter_map(
+      attempt => after_repair(crate, fates, repair, attempt)
+    )
+    if found.first_where(next => is_within(crate, next, limits)) is some(next) {
+      fates = next
+      finished.push(repair.id)
+    } else {
+      left_out.push((repair.id, was_undone or not found.is_empty()))
+    }
   }
 
-  (fates, left_out)
+  left_out.retain(((id, _)) => not finished.has(id))
+  for_a_part = left_out.filter(each => not each.1).map(each => each.0)
+  (fates, for_a_part, left_out.filter(each => each.1).map(each => each.0))
 }
 
-// Returns each phone's fate before any second try, and the repairs that are dropped.
-pub fn plain_first_tries(crate: Crate, repairs: [OldRepair]) -> (List<Fate>, List<OldRepair>) {
-  var fates = List.filled(crate.phones.size, Fate.shelve), dropped = List<OldRepair>()
+// Returns each phone's fate before any second try, and the repairs that are dropped, each with
+// whether it was undone for a limit.
+pub fn plain_first_tries(
+  crate: Crate,
+  repairs: [OldRepair],
+  limits: Limits,
+) -> (List<Fate>, List<(OldRepair, Bool)>) {
+  var fates = List.filled(crate.phones.size, Fate.shelve), dropped = List<(OldRepair, Bool)>()
   for repair in repairs {
     match after_repair(crate, fates, repair, :first) {
-      some(next) => fates = next
-      none => dropped.push(repair)
+      some(next) if is_within(crate, next, limits) => fates = next
+      some(_) => dropped.push((repair, true))
+      none => dropped.push((repair, false))
     }
   }
 
   (fates, dropped)
+}
+
+fn is_within(crate: Crate, fates: [Fate], limits: Limits) -> Bool {
+  var minutes = 0, grosze = 0
+  for at, fate in fates {
+    model = crate.phones[at].model
+    if fate is :strip(taken) {
+      minutes += model.open_minutes + taken.keys().sum(part => model.parts[part].remove_minutes)
+    }
+
+    if fate is :sell(sources) and not sources.is_empty() {
+      minutes += model.open_minutes + model.close_minutes
+      for part, source in sources {
+        minutes += model.parts[part].remove_minutes + model.parts[part].fit_minutes
+        if source is :spare(spare) { grosze += crate.workshop.spares[spare].price.units }
+      }
+    }
+  }
+
+  not exceeds(limits, minutes, grosze)
 }
 
 fn position_of(crate: Crate, id: Str) -> Size {

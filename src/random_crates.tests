@@ -2,6 +2,8 @@
 // itself or a part that destroys it, and cost more than the phone is worth.
 import random { Rng }
 import ./crate { Crate, Phone }
+import ./fixtures { limits_of }
+import ./limits { Limits }
 import ./workshop { Model, Part, Spare, Workshop, Zloty }
 
 const model_names: List<Text> = ["A", "B", "C"]
@@ -43,4 +45,16 @@ pub fn random_crate(seed: Int, size: Size) -> Frozen<Crate> {
 
   workshop = Workshop { hourly_rate: Zloty.units(rng.below(12_000)), models, spares }
   Frozen.of(Crate { workshop, phones })
+}
+
+// One limit or both, from nothing up to about what a crate of this size could use.
+pub fn random_limits(seed: Int, size: Size) -> Limits {
+  var rng = random.stream(seed, 2)
+  minutes = rng.below(40 * size)
+  cash = Zloty.units(rng.below(3_000 * size))
+  match rng.below(3) {
+    0 => limits_of(minutes: minutes)
+    1 => limits_of(cash: cash)
+    else => limits_of(minutes, cash)
+  }
 }
