@@ -4,6 +4,7 @@ import ./accounts { Accounts }
 import ./costing
 import ./crate { Crate }
 import ./draft { Draft }
+import ./limits { Cost, Limits }
 import ./plan { Fate, Plan }
 import ./search
 
@@ -13,15 +14,21 @@ pub type CostedPlan { pub readonly plan: Plan, pub readonly accounts: Accounts }
 
 fn costed(take plan: Plan) -> CostedPlan { CostedPlan { accounts: Accounts.of(plan), plan } }
 
-pub type Choice { pub readonly former: CostedPlan, pub readonly chosen: CostedPlan }
+pub type Choice {
+  pub readonly former: CostedPlan,
+  pub readonly chosen: CostedPlan,
+  pub readonly limits: Limits,
+}
   claim @chosen.accounts.profit() >= @former.accounts.profit()
   claim @chosen.accounts.sales >= @chosen.accounts.spares + @chosen.accounts.labor
   // The same goes for what the plans really earn, whatever their accounts say.
   claim costing.profit(@chosen.plan) >= max(costing.profit(@former.plan), 0)
+  claim costing.is_within(@former.plan, @limits) and costing.is_within(@chosen.plan, @limits)
 
 pub fn choose(old_draft: Draft, rounds: Size) -> Choice {
   claim identical(result.former.plan, old_draft.plan())
   claim identical(result.chosen.plan.crate, old_draft.crate)
+  claim identical(result.limits, old_draft.limits)
   claim identical(result.chosen.plan, result.former.plan)
     or costing.profit(result.chosen.plan) > costing.profit(result.former.plan)
 
@@ -30,7 +37,18 @@ pub fn choose(old_draft: Draft, rounds: Size) -> Choice {
 
   former = costed(old_draft.plan())
   found = costed(search.improve(old_draft, rounds).plan())
-  Choice { chosen: better(better(former, without_repairs(old_draft.crate)), found), former }
+  chosen = better(better(former, without_repairs(old_draft.crate)), found)
+  if not (is_within(former, old_draft.limits) and is_within(chosen, old_draft.limits)) {
+    panic("a repair is only kept if it's within the limits")
+  }
+
+  Choice { former, chosen, limits: old_draft.limits }
+}
+
+fn is_within(costed_plan: CostedPlan, limits: Limits) -> Bool {
+  claim result == costing.is_within(costed_plan.plan, limits)
+
+  limits.allow(Cost { minutes: costed_plan.accounts.minutes, spares: costed_plan.accounts.spares })
 }
 
 spec fn sales_without_repairs(crate: Crate) -> Int {

@@ -1,7 +1,7 @@
 import random
-import ./fixtures { crate_of, sell }
+import ./fixtures { crate_of, limits_of, one_spare_screen, sell, strip }
 import ./plan { Source }
-import ./random_crates { random_crate }
+import ./random_crates { random_crate, random_limits }
 
 test "the old plan is kept when another would only tie" {
   var draft = Draft(crate_of(["a,Mini,screen", "b,Mini,board", "c,Mini,board"]))
@@ -23,6 +23,16 @@ test "an old plan that loses money is replaced, even with no search" {
 test "a better plan is chosen when the search finds one" {
   choice = choose(Draft(crate_of(["a,Mini,board", "b,Maxi,screen"])), 2_000)
   expect choice.former.accounts.profit() == 0 and choice.chosen.accounts.profit() == 276
+}
+
+test "a limit can change where a part comes from" {
+  crate = crate_of(["a,Mini,board", "b,Maxi,screen"], one_spare_screen)
+  expect choose(Draft(crate, limits_of(minutes: 24, cash: 0)), 2_000).chosen.plan.fates
+    == [strip([("screen", 1)]), sell([("screen", :donor(0))])]
+  expect choose(Draft(crate, limits_of(minutes: 23)), 2_000).chosen.plan.fates
+    == [:shelve, sell([("screen", :spare(0))])]
+  expect choose(Draft(crate, limits_of(minutes: 23, cash: 40.49)), 2_000).chosen.plan.fates
+    == [:shelve, :shelve]
 }
 
 // The plan without these phones' repairs, and with every working phone that's then free on sale.
@@ -51,9 +61,11 @@ test "however short the search, the shop couldn't earn more by leaving one phone
     + List.filled_by(crate.workshop.spares.size, at => Source.spare(at))
 
   // The old plan may make any repairs at all, and leave working phones out.
-  var draft = Draft(crate), rng = random.stream(seed, 1)
+  var draft = Draft(crate, each(Limits {}, random_limits(seed, size))), rng = random.stream(seed, 1)
   for _ in 0..rng.below(10 * size) {
-    _ = draft.repair(rng.below(size), (_, _) => rng.choice(sources))
+    phone = rng.below(size)
+    _ = draft.repair(phone, (_, _) => rng.choice(sources))
+    if not draft.is_within_limits() { _ = draft.cancel(phone) }
   }
 
   chosen = choose(draft, each(0, 3, 30)).chosen

@@ -1,9 +1,16 @@
 // What a plan earns, as NOTES.md defines it: phone by phone, in exact grosze. Only claims use these
 // definitions. They call none of the code that they judge, so that one slip can't change both.
+import ./limits { Limits }
 import ./plan { Fate, Plan, Source }
 import ./workshop { Model, Spare }
 
 pub spec fn profit(plan: Plan) -> Int { sales(plan) - spares(plan) - labor(plan) }
+
+// Reaching a limit exactly is allowed.
+pub spec fn is_within(plan: Plan, limits: Limits) -> Bool {
+  (if limits.minutes is some(limit) { minutes(plan) <= limit.count })
+    and (if limits.cash is some(limit) { spares(plan) <= limit.amount.units })
+}
 
 // A shelved phone earns nothing, and nor does what's left of a donor.
 pub spec fn sales(plan: Plan) -> Int {

@@ -150,7 +150,8 @@ fn try_repair(edit draft: Draft, phone: Size, donors: [Size], edit rng: Rng) -> 
   }
 
   // A repair that loses money may still be worth it, if others use the donor that it opens.
-  if draft.profit > profit_before or rng.chance(detour_chance) { return true }
+  is_wanted = draft.profit > profit_before or rng.chance(detour_chance)
+  if is_wanted and draft.is_within_limits() { return true }
   _ = draft.cancel(phone)
   false
 }
