@@ -1,4 +1,4 @@
-// donors [--rounds N] [--rest FILE] WORKSHOP CRATE...
+// donors [--rounds N] [--minutes N] [--cash AMOUNT] [--rest FILE] WORKSHOP CRATE...
 import cli
 import glue
 import io
@@ -7,6 +7,7 @@ import ./choice { Choice }
 import ./crate { Crate, CrateFile, csv_of }
 import ./leftovers { leftovers }
 import ./legacy { Legacy }
+import ./limits { CashLimit, Limits, MinuteLimit }
 import ./old_plan { OldPlan, UnknownPhone }
 import ./report
 import ./workshop { Mistake, Workshop }
@@ -16,13 +17,20 @@ data Options {
   workshop: cli.File,      // labor, teardowns and spares, as JSON
   crates: CrateFiles,      // the phones and their faults, as CSV
   rounds: Size = 500_000,  // how many changes the search tries
+  minutes: MinuteLimit?,   // the most bench minutes that a plan may take
+  cash: CashLimit?,        // the most that a plan may spend on spares, in złoty
   rest: cli.File?,         // save the shelved phones and the donors as a crate, in a new file
 }
 
 type CrateFiles = List<cli.File> where it.size > 0
 
 Options is cli.Cli {
-  workshop as "WORKSHOP", crates as "CRATE", rounds as "--rounds N", rest as "--rest FILE"
+  workshop as "WORKSHOP",
+  crates as "CRATE",
+  rounds as "--rounds N",
+  minutes as "--minutes N",
+  cash as "--cash AMOUNT",
+  rest as "--rest FILE"
 }
 
 fn read_crate_file(file: cli.File, workshop: Workshop) -> CrateFile {
@@ -42,9 +50,10 @@ fn plan_crate(options: Options) -> Planned {
 
   crate = Crate.join(options.crates.map(file => read_crate_file(file, workshop)), workshop)
   old_repairs = Legacy.choose_donors(old_plan.handsets(crate))
-  replayed = OldPlan.replay(Frozen.of(crate), old_repairs)
+  limits = Limits { minutes: options.minutes, cash: options.cash }
+  replayed = OldPlan.replay(Frozen.of(crate), old_repairs, limits)
   plans = choice.choose(replayed.draft, options.rounds)
-  Planned { text: report.report(plans, replayed.dropped), choice: plans }
+  Planned { text: report.report(plans, replayed.dropped, replayed.over_limit), choice: plans }
 }
 
 fn complain(exit_code: u8, message: Str) -> u8 {

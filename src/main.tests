@@ -180,6 +180,31 @@ test "whichever step of saving fails, there's a plan and its file, or neither" {
   }
 }
 
+test "a limit that isn't valid is refused, by its option's name" {
+  write_crate("crate.csv", one_to_carry)
+  (option, value) = each(
+    ("--minutes", "-1"),
+    ("--minutes", "1.5"),
+    ("--minutes", "week"),
+    ("--minutes", ""),
+    ("--cash", "-1"),
+    ("--cash", "1,50"),
+    ("--cash", "1.500"),
+    ("--cash", "1000000.01"),
+    ("--cash", ""),
+  )
+  expect run("crate.csv --rest rest.csv {option}{each(" ", "=")}{value}") == 2
+  expect Stdout.out == "" and Log.lines[0].contains(option) and not Fs.files.has("rest.csv")
+}
+
+test "the limits that are given come just before the table, minutes first" {
+  write_crate("crate.csv", ["a,Sokol 8,port"])
+  expect run("crate.csv --cash 50 --minutes 100000000000000000000 --rounds 100") == 0
+  expect Stdout.out.contains(
+    "port\n\nLIMITS\n  55 of 100000000000000000000 bench minutes\n  24.50 of 50.00 zł for spares\n\nPROFIT"
+  )
+}
+
 fn output_for(rows: [Text]) -> Text {
   expect run_on(rows.join("\n"), rounds: 100_000) == 0
   Stdout.out.utf8_lossy()

@@ -6,14 +6,19 @@ import ./choice { Choice, CostedPlan }
 import ./crate { Crate, Phone }
 import ./plan { Plan, Source, times_bought }
 
-// `dropped` has the ids of the old plan's repairs that can't be finished.
-pub fn report(choice: Choice, dropped: [Text]) -> Text {
-  var sections = instructions(choice.chosen.plan) + [comparison(choice)]
-  if not dropped.is_empty() {
-    sections.push(section("LEFT OUT OF THE OLD PLAN, FOR LACK OF A PART", [dropped.join(", ")]))
-  }
-
+// The ids are those of the old plan's dropped repairs, as OldPlan has them.
+pub fn report(choice: Choice, dropped: [Text], over_limit: [Text] = []) -> Text {
+  var sections = instructions(choice.chosen.plan)
+  usage = use_of_limits(choice)
+  if not usage.is_empty() { sections.push(section("LIMITS", usage)) }
+  sections.push(comparison(choice))
+  sections.append(left_out("A PART", dropped) + left_out("TIME OR CASH", over_limit))
   sections.join("\n")
+}
+
+fn left_out(lacking: Str, ids: [Text]) -> List<Text> {
+  if ids.is_empty() { return [] }
+  [section("LEFT OUT OF THE OLD PLAN, FOR LACK OF {lacking}", [ids.join(", ")])]
 }
 
 fn section(title: Str, lines: [Text]) -> Text {
@@ -90,6 +95,14 @@ fn repair_steps(crate: Crate, phone: Phone, sources: Map<Text, Source>) -> List<
   }
 
   steps
+}
+
+fn use_of_limits(choice: Choice) -> List<Text> {
+  used = choice.chosen.accounts
+  var lines = List<Text>()
+  if choice.limits.minutes is some(limit) { lines.push("{used.minutes} of {limit} bench minutes") }
+  if choice.limits.cash is some(limit) { lines.push("{used.spares} of {limit} zł for spares") }
+  lines
 }
 
 fn comparison(choice: Choice) -> Text {
