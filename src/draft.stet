@@ -146,6 +146,11 @@ pub fn Draft.is_shelved(self, phone: Size) -> Bool {
 
 pub fn Draft.is_stripped(self, phone: Size) -> Bool { not @units[phone].gifts.is_empty() }
 
+// A phone that's sold as it is doesn't count.
+pub fn Draft.is_repaired(self, phone: Size) -> Bool {
+  @units[phone].sources is some(sources) and not sources.is_empty()
+}
+
 pub fn Draft.receivers(self, donor: Size) -> List<Size> {
   @units[donor].gifts.map(gift => gift.receiver)
 }

@@ -6,7 +6,7 @@ import ./plan { Source }
 
 data Fitting { phone: Size, part: Text, source: Source }
 
-pub fn best_profit_in_grosze(crate: Crate) -> Int {
+pub fn best_profit_in_grosze(crate: Crate, limits: Limits = Limits {}) -> Int {
   var best = 0
   for subset in 0..(1 << crate.phones.size) {
     is_sold = List.filled_by(crate.phones.size, at => ((subset >> at) & 1) == 1)
@@ -17,7 +17,7 @@ pub fn best_profit_in_grosze(crate: Crate) -> Int {
       }
     }
 
-    if best_filling(crate, is_sold, gaps, []) is some(profit) { best = max(best, profit) }
+    if best_filling(crate, limits, is_sold, gaps, []) is some(profit) { best = max(best, profit) }
   }
 
   best
@@ -31,8 +31,14 @@ pub fn is_lost(phone: Phone, part: Text, depth: Int) -> Bool {
     )
 }
 
-fn best_filling(crate: Crate, is_sold: [Bool], gaps: [(Size, Text)], done: List<Fitting>) -> Int? {
-  (phone, part) = gaps.first() else return profit_of(crate, is_sold, done)
+fn best_filling(
+  crate: Crate,
+  limits: Limits,
+  is_sold: [Bool],
+  gaps: [(Size, Text)],
+  done: List<Fitting>,
+) -> Int? {
+  (phone, part) = gaps.first() else return profit_of(crate, limits, is_sold, done)
   accepts = crate.phones[phone].model.accepts
 
   var sources = List<Source>()
@@ -52,7 +58,13 @@ fn best_filling(crate: Crate, is_sold: [Bool], gaps: [(Size, Text)], done: List<
 
   sources
     .filter_map(
-      source => best_filling(crate, is_sold, gaps[1..], done + [Fitting { phone, part, source }])
+      source => best_filling(
+        crate,
+        limits,
+        is_sold,
+        gaps[1..],
+        done + [Fitting { phone, part, source }],
+      )
     )
     .max()
 }
@@ -68,8 +80,9 @@ pub fn exceeds(limits: Limits, minutes: Int, grosze: Int) -> Bool {
     or (limits.cash is some(cash) and grosze > cash.amount.units)
 }
 
-fn profit_of(crate: Crate, is_sold: [Bool], fittings: [Fitting]) -> Int {
-  var grosze = 0, minutes = 0
+// Returns none if the plan exceeds a limit.
+fn profit_of(crate: Crate, limits: Limits, is_sold: [Bool], fittings: [Fitting]) -> Int? {
+  var grosze = 0, spent = 0, minutes = 0
   for at, phone in crate.phones {
     if is_sold[at] { grosze += phone.model.price.units }
     if fittings.any(each => each.phone == at) {
@@ -84,9 +97,10 @@ fn profit_of(crate: Crate, is_sold: [Bool], fittings: [Fitting]) -> Int {
     minutes += own.remove_minutes + own.fit_minutes
     match fitting.source {
       :donor(at) => minutes += crate.phones[at].model.parts[fitting.part].remove_minutes
-      :spare(at) => grosze -= crate.workshop.spares[at].price.units
+      :spare(at) => spent += crate.workshop.spares[at].price.units
     }
   }
 
-  grosze - (minutes * crate.workshop.hourly_rate.units + 30) / 60
+  if exceeds(limits, minutes, spent) { return none }
+  grosze - spent - (minutes * crate.workshop.hourly_rate.units + 30) / 60
 }

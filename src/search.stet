@@ -1,9 +1,12 @@
 // Looks for a better plan by simulated annealing. Each round cancels the repairs of a few related
-// phones and plans them again, so it takes about the same time in a crate of any size.
+// phones and plans them again, so it takes about the same time in a crate of any size. No repair
+// is kept that exceeds a limit, so the draft is within its limits after every round.
 import random { Rng }
 import ./crate { Crate }
-import ./draft { Draft, Need, Worth, positions_where, worth_of }
+import ./draft { Draft, Need, positions_where, worth_of }
+import ./limits { Cost }
 import ./plan { Source }
+import ./rationing { Premiums, Rationing, Tactics }
 import ./workshop { Model }
 
 const seed = 1        // It's fixed, so that the same files always give the same plan.
@@ -15,6 +18,10 @@ const detour_chance = 0.08
 // The loss that the first rounds typically put up with, as a share of a phone's price.
 const first_temperature = 0.02
 
+// Under tight limits, some rounds are bold. Rationing says which.
+const bold_detour_chance = 0.4
+const bold_heat = 20.0  // How many times as much a bold round may lose.
+
 // Returns the best draft at any checkpoint, or the one that it's given if none is better. Either
 // way, its waste is cut.
 pub fn improve(take draft: Draft, rounds: Size) -> Draft {
@@ -24,15 +31,18 @@ pub fn improve(take draft: Draft, rounds: Size) -> Draft {
   if crate.phones.is_empty() { return draft }
 
   relatives = relatives_by_model(crate)
-  var rng = random.new(seed), best = without_waste(draft)
+  var rng = random.new(seed), best = without_waste(draft), rationing = Rationing()
   for round in 1..=rounds {
     model = crate.phones[rng.below(crate.phones.size)].model
     family = relatives[model.name]
     drawn = List.filled_by(rng.between(1, max_drawn), _ => family[rng.below(family.size)])
+    rivals = rationing.rivals(edit rng)
+    tactics = rationing.tactics(F64(rounds - round) / F64(rounds), edit rng)
 
-    temperature = first_temperature * F64(rounds - round) / F64(rounds)
+    heat = if tactics.is_bold { bold_heat } else { 1.0 }
+    temperature = heat * first_temperature * F64(rounds - round) / F64(rounds)
     allowed_loss = F64(worth_of(model.price)) * temperature * -(1.0 - rng.float()).ln()
-    replan(edit draft, drawn, allowed_loss, edit rng)
+    replan(edit draft, drawn + rivals, allowed_loss, tactics, edit rationing, edit rng)
 
     // A copy takes time for each phone, so a large crate is copied less often.
     is_checkpoint = round % crate.phones.size == 0 or round == rounds
@@ -93,9 +103,30 @@ fn are_related(a: Model, b: Model) -> Bool {
     or a.parts.any((part, _) => a.is_fitted_by(part, b.name) or b.is_fitted_by(part, a.name))
 }
 
+// Where a draft stood before a change.
+data Mark { profit: i128, used: Cost }
+
+fn mark_of(draft: Draft) -> Mark { Mark { profit: draft.profit, used: draft.used } }
+
+fn gain_since(before: Mark, draft: Draft, premiums: Premiums) -> F64 {
+  extra = Cost {
+    minutes: draft.used.minutes - before.used.minutes,
+    spares: draft.used.spares - before.used.spares,
+  }
+
+  F64(draft.profit - before.profit) - premiums.on(extra)
+}
+
 // One round. It's undone if it loses more than `allowed_loss`.
-fn replan(edit draft: Draft, drawn: [Size], allowed_loss: F64, edit rng: Rng) {
-  profit_before = draft.profit
+fn replan(
+  edit draft: Draft,
+  drawn: [Size],
+  allowed_loss: F64,
+  tactics: Tactics,
+  edit rationing: Rationing,
+  edit rng: Rng,
+) {
+  before = mark_of(draft)
 
   // A donor is either freed, by canceling the repairs that use it, or offers what it has left.
   var group = List<Size>()
@@ -110,8 +141,13 @@ fn replan(edit draft: Draft, drawn: [Size], allowed_loss: F64, edit rng: Rng) {
   for donor in donors_of(canceled) { _ = group.push_unique(donor) }
 
   rng.shuffle(edit group)
-  repaired = group.filter(phone => try_repair(edit draft, phone, group, edit rng))
-  if F64(profit_before - draft.profit) > allowed_loss { undo(edit draft, repaired, canceled) }
+  repaired =
+    group.filter(phone => try_repair(edit draft, phone, group, tactics, edit rationing, edit rng))
+  if gain_since(before, draft, tactics.on_round) < -allowed_loss {
+    undo(edit draft, repaired, canceled)
+  }
+
+  rationing.end_round(draft, group)
 }
 
 data Repair { phone: Size, sources: List<Source> }
@@ -141,28 +177,50 @@ fn undo(edit draft: Draft, repaired: [Size], canceled: [Repair]) {
   }
 }
 
-fn try_repair(edit draft: Draft, phone: Size, donors: [Size], edit rng: Rng) -> Bool {
+fn try_repair(
+  edit draft: Draft,
+  phone: Size,
+  donors: [Size],
+  tactics: Tactics,
+  edit rationing: Rationing,
+  edit rng: Rng,
+) -> Bool {
   if rng.chance(detour_chance) { return false }
 
-  profit_before = draft.profit
-  if not draft.repair(phone, (now, need) => pick_source(now, need, donors, edit rng)) {
+  before = mark_of(draft)
+  if not draft.repair(phone, (now, need) => pick_source(now, need, donors, tactics, edit rng)) {
     return false
   }
 
+  pays = gain_since(before, draft, tactics.on_repairs) > 0.0
+  if pays { rationing.note_demand(draft) }
+
   // A repair that loses money may still be worth it, if others use the donor that it opens.
-  is_wanted = draft.profit > profit_before or rng.chance(detour_chance)
-  if is_wanted and draft.is_within_limits() { return true }
+  if (pays or is_detour(tactics, edit rng)) and draft.is_within_limits() { return true }
   _ = draft.cancel(phone)
   false
 }
 
+fn is_detour(tactics: Tactics, edit rng: Rng) -> Bool {
+  rng.chance(if tactics.is_bold { bold_detour_chance } else { detour_chance })
+}
+
 // Returns the cheapest source, apart from detours.
-fn pick_source(draft: Draft, need: Need, donors: [Size], edit rng: Rng) -> Source? {
+fn pick_source(
+  draft: Draft,
+  need: Need,
+  donors: [Size],
+  tactics: Tactics,
+  edit rng: Rng,
+) -> Source? {
   sources = donors.map(donor => Source.donor(donor))
     + draft.fitting_spares(need).map(spare => Source.spare(spare))
-  offers: List<(Source, Worth)> =
-    sources.filter_map(source => (source, draft.expense(try draft.cost(need, source))))
-  (source, _) = try if rng.chance(detour_chance) {
+  offers: List<(Source, F64)> = sources.filter_map(source => {
+    cost = try draft.cost(need, source)
+    (source, F64(draft.expense(cost)) + tactics.on_parts.on(cost))
+  })
+
+  (source, _) = try if is_detour(tactics, edit rng) {
     rng.choice(offers)
   } else {
     offers.min_by(((_, cost)) => cost)
