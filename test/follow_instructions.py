@@ -17,11 +17,13 @@ from pathlib import Path
 sys.dont_write_bytecode = True
 import old_plan
 from bench import Bench
-from shop import ROOT, Shop, refurb
+from shop import ROOT, Limits, Shop, refurb
 
 REPORT = re.compile(
-    r"(?P<instructions>.*)^PROFIT +Old plan +Chosen plan\n(?P<table>.*?)\n\n(?P<verdict>[^\n]*)\n"
-    r"(?:\nLEFT OUT OF THE OLD PLAN, FOR LACK OF A PART\n  (?P<dropped>[^\n]+)\n)?",
+    r"(?P<instructions>.*?)(?:^LIMITS\n(?P<limits>.+)\n)?"
+    r"^PROFIT +Old plan +Chosen plan\n(?P<table>.*?)\n\n(?P<verdict>[^\n]*)\n"
+    r"(?:\nLEFT OUT OF THE OLD PLAN, FOR LACK OF A PART\n  (?P<dropped>[^\n]+)\n)?"
+    r"(?:\nLEFT OUT OF THE OLD PLAN, FOR LACK OF TIME OR CASH\n  (?P<over_limit>[^\n]+)\n)?",
     re.DOTALL | re.MULTILINE,
 )
 
@@ -40,21 +42,26 @@ def read_columns(table):
     return [{row[0]: Fraction(row[column]) for row in rows} for column in (1, 2)]
 
 
-def follow(workshop_file, crate_file, *options):
+def follow(workshop_file, crate_file, *options, limits=Limits()):
     """Returns the old plan's profit and the chosen one's."""
-    command = [os.environ["PROGRAM"], *options, workshop_file, crate_file]
+    command = [os.environ["PROGRAM"], *options, *limits.options(), workshop_file, crate_file]
     text = subprocess.check_output(command, encoding="utf-8")
     assert text == subprocess.check_output(command, encoding="utf-8"), "two runs differ"
 
     shop = Shop(workshop_file, crate_file)
     report = REPORT.fullmatch(text)
     old_column, chosen_column = read_columns(report["table"])
-    followed = shop.column(Bench(shop).follow(read_sections(report["instructions"])))
+    tally = Bench(shop).follow(read_sections(report["instructions"]))
+    followed = shop.column(tally)
     assert chosen_column == followed, (chosen_column, followed)
 
-    old_tally, dropped = old_plan.replay(shop)
+    old_tally, dropped, over_limit = old_plan.replay(shop, limits)
     assert old_column == shop.column(old_tally), (old_column, shop.column(old_tally))
     assert (report["dropped"] or "") == ", ".join(dropped), (report["dropped"], dropped)
+    assert (report["over_limit"] or "") == ", ".join(over_limit), (report["over_limit"], over_limit)
+
+    assert limits.allow(tally) and limits.allow(old_tally), (limits, tally, old_tally)
+    assert (report["limits"] or "") == limits.lines(tally), report["limits"]
 
     old, chosen = old_column["Profit (zł)"], chosen_column["Profit (zł)"]
     assert chosen >= max(old, 0), (old, chosen)
@@ -112,6 +119,11 @@ def random_workshop(rng):
     return Path("workshop.json")
 
 
+def random_limits(rng):
+    minutes, grosze = (rng.choice([0, *rng.sample(range(most), 4)]) for most in (1_500, 30_000))
+    return rng.choice([Limits(minutes=minutes), Limits(grosze=grosze), Limits(minutes, grosze)])
+
+
 example = ROOT / "examples/workshop.json"
 assert follow(example, ROOT / "examples/crate.csv") == (Fraction("1392.49"), Fraction("2037.99"))
 
@@ -126,7 +138,9 @@ for seed in range(100):
     models = rng.sample(list(refurb.PRICES), rng.randint(1, 4))
     crate = random_crate(rng.randint(2, 60), rng, models)
     try:
-        follow(random_workshop(rng), crate, "--rounds", rng.choice(["0", "20", "2000"]))
+        workshop, rounds = random_workshop(rng), rng.choice(["0", "20", "2000"])
+        follow(workshop, crate, "--rounds", rounds)
+        follow(workshop, crate, "--rounds", rounds, limits=random_limits(rng))
     except Exception as failure:
         failure.add_note(f"This is the workshop and crate of seed {seed}.")
         raise

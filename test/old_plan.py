@@ -18,8 +18,11 @@ def cheapest_spare(shop, phone, part, bought):
 
 
 class Replay:
-    def __init__(self, shop):
+    def __init__(self, shop, limits):
         self.shop = shop
+        self.limits = limits
+        self.used = Tally()  # Only its minutes and spares are kept up to date.
+        self.undone = set()  # The phones that have had an attempt undone for a limit.
         self.sold = set()
         self.taken = {}  # The parts that each open donor has given.
         self.bought = Counter()  # By the spare's position.
@@ -56,6 +59,12 @@ class Replay:
 
         if None in would_buy:
             return False
+        used = self.used_after(phone, would_take, would_buy)
+        if not self.limits.allow(used):
+            self.undone.add(phone)
+            return False
+
+        self.used = used
         self.sold.add(phone)
         self.bought.update(would_buy)
         self.taken.update(would_take)
@@ -66,6 +75,16 @@ class Replay:
                 if shop.can_give(donor, taken + [part]):
                     holders.add(donor)
         return True
+
+    def used_after(self, phone, would_take, would_buy):
+        shop = self.shop
+        replaced = shop.to_replace(phone)
+        minutes = self.used.minutes + (shop.repair_minutes(phone, replaced) if replaced else 0)
+        for donor, taken in would_take.items():
+            minutes += shop.strip_minutes(donor, taken)
+            minutes -= shop.strip_minutes(donor, self.taken[donor]) if donor in self.taken else 0
+        spares = self.used.spares + sum(shop.spares[at]["price"] for at in would_buy)
+        return Tally(minutes=minutes, spares=spares)
 
     def first_try(self, phone, named):
         return self.attempt(phone, named, self.shop.to_replace(phone), is_second_try=False)
@@ -87,10 +106,12 @@ class Replay:
         return tally
 
 
-def replay(shop):
-    """Returns the plan's tally, and the ids of the repairs that stay dropped."""
+def replay(shop, limits):
+    """Returns the plan's tally, and the ids of the repairs that stay dropped: first those for lack
+    of a part, and then those for lack of time or cash."""
     phones = [(phone, model, shop.broken[phone]) for phone, model in shop.models.items()]
-    plan = Replay(shop)
+    plan = Replay(shop, limits)
     dropped = [repair for repair in refurb.choose_donors(phones) if not plan.first_try(*repair)]
     left_out = [phone for phone, named in dropped if not plan.second_try(phone, named)]
-    return plan.tally(), left_out
+    for_a_part = [phone for phone in left_out if phone not in plan.undone]
+    return plan.tally(), for_a_part, [phone for phone in left_out if phone in plan.undone]

@@ -22,6 +22,36 @@ class Tally:
     spares: Fraction = 0
 
 
+@dataclass(frozen=True)
+class Limits:
+    minutes: int | None = None
+    grosze: int | None = None
+
+    def cash(self):
+        return in_zloty(Fraction(self.grosze, 100))
+
+    def options(self):
+        time = [] if self.minutes is None else ["--minutes", str(self.minutes)]
+        return time + ([] if self.grosze is None else ["--cash", self.cash()])
+
+    def allow(self, tally):
+        has_time = self.minutes is None or tally.minutes <= self.minutes
+        return has_time and (self.grosze is None or tally.spares * 100 <= self.grosze)
+
+    def lines(self, tally):
+        """What the section LIMITS should say of a plan."""
+        lines = []
+        if self.minutes is not None:
+            lines.append(f"  {tally.minutes} of {self.minutes} bench minutes\n")
+        if self.grosze is not None:
+            lines.append(f"  {in_zloty(tally.spares)} of {self.cash()} zł for spares\n")
+        return "".join(lines)
+
+
+def in_zloty(amount):
+    return "{}.{:02}".format(*divmod(int(amount * 100), 100))
+
+
 class Shop:
     """A phone is known by its id."""
 
