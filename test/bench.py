@@ -16,6 +16,7 @@ class Bench:
         self.new_parts = Counter()  # By model and part.
         self.tray = set()  # Each salvaged part, with its donor and the phone that it's for.
         self.tally = Tally()
+        self.unsold = {}  # The parts that still work in each phone that's kept.
 
     def follow(self, sections):
         """Takes each section's entries by its title. An entry is a heading and then its steps."""
@@ -59,6 +60,8 @@ class Bench:
         assert int(minutes) == self.shop.strip_minutes(donor, taken), heading
         self.tally.minutes += int(minutes)
         self.tally.stripped += 1
+        if working := self.shop.working(donor) - set(taken) - self.shop.destroyed(donor, taken):
+            self.unsold[donor] = working
 
     def repair(self, heading, *steps):
         phone, minutes, price = self.pick_up(heading, r", (\d+) min, (\S+) zł")
@@ -82,7 +85,17 @@ class Bench:
         self.sell(phone, self.shop.working(phone), price)
 
     def shelve(self, heading):
-        self.pick_up(heading, "")
+        (phone,) = self.pick_up(heading, "")
+        self.unsold[phone] = self.shop.working(phone)
+
+    def stocktaking(self):
+        """The phones that are still in the shop, as a crate's file."""
+        lines = ["id,model,broken\n"]
+        for phone, model in self.shop.models.items():
+            if phone in self.unsold:
+                broken = set(refurb.required_parts(model)) - self.unsold[phone]
+                lines.append(f"{phone},{model},{'+'.join(self.shop.outside_in(phone, broken))}\n")
+        return "".join(lines)
 
     def pick_up(self, heading, figures_pattern):
         """Returns the phone that a heading names, and the figures that follow its model."""

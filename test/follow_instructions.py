@@ -17,7 +17,7 @@ from pathlib import Path
 sys.dont_write_bytecode = True
 import old_plan
 from bench import Bench
-from shop import ROOT, Limits, Shop, refurb
+from shop import ROOT, Limits, Shop, random_crate, refurb
 
 REPORT = re.compile(
     r"(?P<instructions>.*?)(?:^LIMITS\n(?P<limits>.+)\n)?"
@@ -46,14 +46,19 @@ def follow(workshop_file, crate_file, *options, limits=Limits()):
     """Returns the old plan's profit and the chosen one's."""
     command = [os.environ["PROGRAM"], *options, *limits.options(), workshop_file, crate_file]
     text = subprocess.check_output(command, encoding="utf-8")
-    assert text == subprocess.check_output(command, encoding="utf-8"), "two runs differ"
+    rest = Path("rest.csv")
+    rest.unlink(missing_ok=True)
+    again = subprocess.check_output([*command, "--rest", rest], encoding="utf-8")
+    assert text == again, "two runs differ"
 
     shop = Shop(workshop_file, crate_file)
     report = REPORT.fullmatch(text)
     old_column, chosen_column = read_columns(report["table"])
-    tally = Bench(shop).follow(read_sections(report["instructions"]))
+    bench = Bench(shop)
+    tally = bench.follow(read_sections(report["instructions"]))
     followed = shop.column(tally)
     assert chosen_column == followed, (chosen_column, followed)
+    assert rest.read_bytes().decode() == bench.stocktaking(), "what's carried isn't what's left"
 
     old_tally, dropped, over_limit = old_plan.replay(shop, limits)
     assert old_column == shop.column(old_tally), (old_column, shop.column(old_tally))
@@ -72,17 +77,6 @@ def follow(workshop_file, crate_file, *options, limits=Limits()):
         assert report["verdict"] == "The search found nothing better, so the old plan is kept."
         assert chosen_column == old_column, (chosen_column, old_column)
     return old, chosen
-
-
-def random_crate(size, rng=None, models=tuple(refurb.PRICES)):
-    rng = rng or random.Random(size)
-    lines = ["id,model,broken"]
-    for number in range(size):
-        model = rng.choice(models)
-        broken = [part for part in refurb.required_parts(model) if rng.random() < 0.3]
-        lines.append(f"P{number},{model},{'+'.join(broken)}")
-    Path("crate.csv").write_text("\n".join(lines))
-    return Path("crate.csv")
 
 
 def random_teardown(model, rng):

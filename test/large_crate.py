@@ -28,7 +28,8 @@ assert "LEFT OUT" not in text
 
 # With time for two fifths of them, each of the rest is undone on its last attempt.
 fitting = PAIRS * 2 // 5
-text = subprocess.check_output([*command, f"--minutes={fitting * 150}"], encoding="utf-8", timeout=60)
+command.append(f"--minutes={fitting * 150}")
+text = subprocess.check_output(command, encoding="utf-8", timeout=60)
 old_profit = text.split("Profit (zł)")[1].split()[0]
 assert old_profit == f"{fitting * 838.5:.2f}", old_profit
 assert "FOR LACK OF A PART" not in text
