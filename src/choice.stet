@@ -11,6 +11,8 @@ import ./search
 pub type CostedPlan { pub readonly plan: Plan, pub readonly accounts: Accounts }
   claim @accounts == Accounts.of(@plan)
   claim @accounts.profit().units == costing.profit(@plan)
+  claim @accounts.minutes == costing.minutes(@plan)
+    and @accounts.spares.units == costing.spares(@plan)
 
 fn costed(take plan: Plan) -> CostedPlan { CostedPlan { accounts: Accounts.of(plan), plan } }
 
