@@ -74,7 +74,7 @@ spec fn sells_only_working_phones(crate: Crate, fates: [Fate]) -> Bool {
 }
 
 // The part arrived working, and isn't destroyed in reaching any that's removed from this phone.
-spec fn still_works<T>(phone: Phone, part: Text, removed: Map<Text, T>) -> Bool {
+pub spec fn still_works<T>(phone: Phone, part: Text, removed: Map<Text, T>) -> Bool {
   phone.model.parts.has(part)
     and not phone.broken.has(part)
     and every name, reached in phone.model.parts {
