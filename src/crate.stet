@@ -76,6 +76,9 @@ pub data CrateFile { name: Text, phones: List<Phone> }
 
 // Makes one crate of several files' phones, in the order given.
 pub fn Crate.join(take files: List<CrateFile>, take workshop: Workshop) -> Crate {
+  // One file's ids were compared as it was read, which takes a while in a large crate.
+  if files.size == 1 { return Crate { workshop, phones: files.remove(0).phones } }
+
   var phones = List<Phone>(), file_names = Map<Text, Text>()
   for file in take files {
     for phone in take file.phones {
