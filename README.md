@@ -40,6 +40,26 @@ old module gives the same answer. The stand-in does, but Python that loops over 
 It exits with 1 if the old module fails, 2 for a mistake in a file or an option, 3 if the output
 couldn't be written, and 101 if one of its own checks fails.
 
+## One week at a time
+    tmp/main workshop.json crate1.csv --minutes 2400 --cash 500 --rest week1.csv
+    tmp/main workshop.json week1.csv crate2.csv --minutes 2400 --cash 500 --rest week2.csv
+
+`--minutes N` limits a plan's bench minutes, and `--cash AMOUNT` what it spends on spares, from 0 to
+1,000,000 zł with at most two decimals after a dot. Give either or both. A section `LIMITS` shows
+what the chosen plan uses. The old plan has the same limits: a repair that would exceed one is
+undone, and if it stays dropped, it's listed as left out for lack of time or cash.
+
+On eight drawn crates of 200 phones with 2,400 minutes, the default rounds took about 5 seconds, and
+came within 0.11% of a search twenty times as long. On five of them they earned just as much.
+
+`--rest FILE` saves the shelved phones and the donors as a crate. A donor's broken parts include
+those that were taken or destroyed, and one with no working part is left out as scrap. If FILE
+exists, the run exits with 2, and if it can't be written, with 3. Neither prints a plan, and a run
+that fails leaves no new file.
+
+Several crate files are planned as one, in the order given. Each has its own header and separator,
+and no id may repeat across them. Spare stock isn't carried, so keep the workshop file up to date.
+
 ## The files
 **The crate** is UTF-8 CSV, with commas or semicolons, and the columns `id`, `model` and `broken`.
 Join broken parts with `+`, as in `board+camera`, and leave the cell empty if the phone works.
@@ -67,6 +87,9 @@ keep these rules. If a plan ever failed it, the program would stop without print
   lists of the parts that are taken out, so each list has to be complete.
 - Each part that's taken from a donor goes into the phone that it's taken for.
 
+Both plans are also checked against `--minutes` and `--cash` on every run, by a check that's proved
+to go by their real minutes and spares.
+
 **Proved:** the search always ends. And in every run that gets as far as choosing a plan:
 - Both plans' sales, spares, minutes, labor and profit are as NOTES.md defines them, to the grosz.
   Each spare that's fitted is paid for, and no other. src/costing.stet has the definitions.
@@ -75,19 +98,26 @@ keep these rules. If a plan ever failed it, the program would stop without print
 - The chosen plan never earns less than the old plan as it was replayed, second tries included, and
   is that plan unless it earns strictly more.
 - The chosen plan never loses money, or earns less than selling only the phones that already work.
+- The phones that are carried forward are just the shelved ones and the donors with a working part,
+  in the crate's order. Each shows as working just the parts that didn't arrive broken, and weren't
+  taken or destroyed. Writing them to the file is only tested.
 - Reading the workshop gives each model just the price, required parts and fits that came from Python.
 
 **Only tested,** since the proofs start from the values that were read, and stop before printing:
 - *Replaying the old module's answer as a plan* (NOTES.md says how), including which second tries
-  succeed and where their parts come from. The replay matches a plain one on 2,000 generated crates
-  with arbitrary answers. A script also works out the old plan's column and its dropped repairs from
-  the old module's own answer. Another runs 100,000 phones, half of which need a second try.
+  succeed and where their parts come from, and which repairs a limit drops. The replay matches a
+  plain one on 2,000 generated crates with arbitrary answers, with and without limits. A script also
+  works out the old plan's column and its dropped repairs from the old module's own answer. Another
+  runs 100,000 phones, half of which need a second try.
 - *Printing.* That script follows the printed instructions part by part. It checks each line,
   including who a part is for and each phone's minutes, and every row of the table. It runs in 100
-  generated workshops, and in the example one with up to 20,000 phones.
-- *Input:* reading the crate, reading the workshop's rate, times, spares and destroyed parts, and
-  calling Python.
+  generated workshops, with and without limits, and in the example one with up to 20,000 phones.
+- *The file for what's left.* That script compares it with what remains on its bench. Awkward ids
+  read back unchanged in 3,000 generated crates. Other tests have it exist already, or fail each
+  step of saving it, or the printing.
+- *Input:* reading the crates and the limits, reading the workshop's rate, times, spares and
+  destroyed parts, and calling Python.
 - *How good the search is.* It earns as much as trying every plan on 1,000 generated crates of up to
-  seven phones. On 1,000 more, even a very short search shelves no working phone, and keeps no repair
-  or donor that loses money.
-- *That a run doesn't stop early,* as it would if a plan failed the check or a total overflowed.
+  seven phones, and on 1,100 under limits. On 1,000 more, with and without limits, even a very short
+  search shelves no working phone, and keeps no repair or donor that loses money.
+- *That a run doesn't stop early,* as it would if a plan failed a check or a total overflowed.
