@@ -48,6 +48,7 @@ fn expect_best_plan(crate: Frozen<Crate>, limits: Limits, rounds: Size) {
 }
 
 test "it finds the best plan for small crates under limits" {
+  set_time_limit(120s)
   seed = each(0..1_000)
   crate = random_crate(seed, 2 + seed % 6)
   expect_best_plan(crate, random_limits(seed, crate.phones.size), 5_000)
