@@ -1,7 +1,12 @@
 # Notes
 
 ## Open questions
-None.
+- **Should `--keep` bind the old plan too?** Its ticket doesn't say, and in none of its cases does the
+  old module name a kept phone as a donor. But it can, and then no plan that spares the phone may be
+  able to earn as much, so rules 4 and 10 couldn't both hold. For now it binds both plans, as the
+  limits do. So `--keep` can change the old plan's column, and the chosen plan may earn less than the
+  old one does *without* `--keep`. To leave that column alone, the owner would have to give up rule 4
+  for such runs, or have them refused.
 
 ## Rules that must always hold
 1. No part is used twice, and no more spares are bought than the supplier has.
@@ -18,6 +23,8 @@ None.
 8. What's carried forward is exactly what's left: no sold phone, no taken or destroyed part shown as
    working, and no working part lost.
 9. The file for what's left never replaces one that exists, and a run that fails leaves no new file.
+10. The bench instructions never take a part from a kept phone, however short the search. All of the
+    other rules hold with kept phones.
 
 ## Other rules
 - The stand-in, legacy/refurb.py, is the old module for this project. Both file formats stay.
@@ -61,6 +68,9 @@ None.
   for a phone twice, each request is judged by its own attempts.
 - A limit is written in plain digits, with no sign, exponent or separator. An amount's dot needs a
   digit on both sides, and at most two after it, so `1.500` is refused. Minutes have no upper bound.
+- A kept phone gives no part in the old plan either. The old module isn't told of it, and if it names
+  it as a donor, that's like naming one that can't give the part. A repair that stays dropped for
+  that is listed for lack of a part.
 - The old plan is kept unless another earns strictly more.
 - An amount is at most 1,000,000 zł and a time at most 10,000 minutes, which keeps any real crate's
   totals far from overflowing. If one ever did, the program would stop without printing a plan.
@@ -70,6 +80,10 @@ None.
 - Two ids count as the same if they look alike, as when they differ only in invisible characters,
   in the kind or width of a gap, or in how an accent is encoded. `p1` and `P1` are two phones.
 - Several crate files are one crate, in the order given. An id can't repeat across them either.
+- `--keep` finds its phone by that same test of ids, and doesn't split its value at commas. If several
+  ids name no phone, the first is reported.
+- A kept phone may be repaired and sold, sold as it is, or shelved. Only its line under `SHELVE` says
+  that it's kept. The file for what's left doesn't, so it has to be named again on the next run.
 - What's left is the chosen plan's shelved phones and donors, in the crate's order. A donor with no
   working part is scrap, and isn't listed. A shelved phone is listed even if nothing in it works.
 - The file for what's left has commas and LF line endings. Its ids are written just as they were
