@@ -4,7 +4,12 @@ import printf
 import unicode
 import ./workshop { Mistake, Model, Workshop }
 
-pub data Phone { id: Text, model: Frozen<Model>, broken: List<Text> }
+pub data Phone {
+  id: Text,
+  model: Frozen<Model>,
+  broken: List<Text>,
+  is_kept: Bool = false,  // It mustn't be stripped. A crate's file doesn't record this.
+}
 
 // A crate at the workshop that will deal with it. A phone is known by its position in `phones`.
 pub data Crate { workshop: Workshop, phones: List<Phone> }
@@ -93,6 +98,23 @@ pub fn Crate.join(take files: List<CrateFile>, take workshop: Workshop) -> Crate
   }
 
   Crate { workshop, phones }
+}
+
+// Marks the phones that these ids name as kept.
+pub fn Crate.keep(edit self, ids: [Text]) {
+  // Comparing ids takes a while in a large crate.
+  if ids.is_empty() { return }
+
+  listed = @phones.map(phone => appearance(phone.id))
+  known = Set.of(listed)
+  if ids.first_where(id => not known.has(appearance(id))) is some(unknown) {
+    fail Mistake { message: "there's no phone \"{unknown}\" to keep" }
+  }
+
+  wanted = Set.of(ids.map(id => appearance(id)))
+  for at, id in listed {
+    if wanted.has(id) { @phones[at].is_kept = true }
+  }
 }
 
 // What a technician sees of an id. One that's pasted into a spreadsheet may bring more with it.

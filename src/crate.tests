@@ -1,5 +1,5 @@
 import random
-import ./fixtures { catalog, crate_of, workshop_json, workshop_with }
+import ./fixtures { catalog, crate_of, keeping, workshop_json, workshop_with }
 
 test "a phone may have any number of broken parts" {
   phones = crate_of(["a,Mini,", "b, Maxi ,board + screen+board"]).phones
@@ -56,6 +56,28 @@ test "two phones can't have ids that look alike, and none can have an id that ca
 
 test "nor can they differ only in control characters, which are all printed alike" {
   expect crate_of(["a\u{1},Mini,", "a\u{1b},Mini,"]) fails Mistake { .. }
+}
+
+fn kept_ids(ids: [Text]) -> List<Text> {
+  crate = crate_of(["p1,Mini,", "P1,Mini,", "\"a,b\",Mini,", "z\u{307}\u{a0}1,Maxi,screen"])
+  keeping(crate, ids).phones.filter(phone => phone.is_kept).map(phone => phone.id)
+}
+
+test "just the phones that are named are kept, and naming one twice is harmless" {
+  expect kept_ids([]).is_empty()
+  expect kept_ids(["P1"]) == ["P1"]
+  expect kept_ids(["a,b", "p1", "a,b"]) == ["p1", "a,b"]
+}
+
+test "a phone is kept by any id that looks like its own" {
+  id = each("ż 1", "z\u{307}  1", " ż\t1\n", "ż\u{200b} 1")
+  expect kept_ids([id]) == ["z\u{307}\u{a0}1"]
+}
+
+test "the first id that names no phone is refused" {
+  id = each("p", "p11", "a", "p1,P1", "Ż 1", "ż1", "", "\u{200b}")
+  expect kept_ids(["p1", id, "x"]) fails Mistake(e)
+    and e.message == "there's no phone \"{id}\" to keep"
 }
 
 // Each of these would otherwise put a broken phone on sale.

@@ -41,6 +41,11 @@ pub fn crate_of(rows: [Text], spares: Str = "") -> Frozen<Crate> {
   Frozen.of(Crate.read("id,model,broken\n" + rows.join("\n"), workshop_with(spares)))
 }
 
+pub fn keeping(take crate: Frozen<Crate>, ids: [Text]) -> Frozen<Crate> {
+  crate.edit_value(each => each.keep(ids))
+  crate
+}
+
 pub fn sell(take sources: List<(Text, Source)>) -> Fate { :sell(Map.of_pairs(sources)) }
 pub fn strip(take receivers: List<(Text, Size)>) -> Fate { :strip(Map.of_pairs(receivers)) }
 
