@@ -1,7 +1,9 @@
 import random
-import ./fixtures { crate_of, limits_of, one_spare_screen, sell, strip }
+import ./fixtures { crate_of, keeping, limits_of, one_spare_screen, sell, strip }
+import ./legacy { OldRepair }
+import ./old_plan { OldPlan }
 import ./plan { Source }
-import ./random_crates { random_crate, random_limits }
+import ./random_crates { random_crate, random_limits, with_some_kept }
 
 test "the old plan is kept when another would only tie" {
   var draft = Draft(crate_of(["a,Mini,screen", "b,Mini,board", "c,Mini,board"]))
@@ -35,6 +37,13 @@ test "a limit can change where a part comes from" {
     == [:shelve, :shelve]
 }
 
+test "a kept phone isn't stripped, though the old module's repair would earn more than any other" {
+  crate = keeping(crate_of(["a,Mini,board", "b,Maxi,screen"]), ["a"])
+  repairs = [OldRepair { id: "b", donors: Map.of_pairs([("screen", "a")]) }]
+  choice = choose(OldPlan.replay(crate, repairs).draft, each(0, 1, 2_000))
+  expect choice.chosen.plan.fates == [:shelve, :shelve] and choice.former.accounts.profit() == 0
+}
+
 // The plan without these phones' repairs, and with every working phone that's then free on sale.
 fn without(plan: Plan, repairs: [Size]) -> Plan {
   var fates = copy plan.fates
@@ -56,7 +65,8 @@ fn without(plan: Plan, repairs: [Size]) -> Plan {
 test "however short the search, the shop couldn't earn more by leaving one phone unopened" {
   seed = each(0..1_000)
   size = 2 + seed % 20
-  crate = random_crate(seed, size)
+  drawn = random_crate(seed, size)
+  crate = each(drawn, with_some_kept(drawn, seed))
   sources = List.filled_by(size, at => Source.donor(at))
     + List.filled_by(crate.workshop.spares.size, at => Source.spare(at))
 

@@ -55,8 +55,9 @@ data Gift { slot: Size, receiver: Size }
 data Unit {
   model: Size,
   open_minutes: Int,
-  is_reusable: List<Bool>,  // For each slot, whether its part works and comes out whole.
-  needs: List<Size>,        // The slots that a repair has to fill.
+  // For each slot, whether its part works and comes out whole. None of a kept phone's may be taken.
+  is_reusable: List<Bool>,
+  needs: List<Size>,  // The slots that a repair has to fill.
   price: Zloty,
   repair_cost: Cost,              // This leaves out the cost of getting the parts.
   sources: List<Source>? = none,  // If it's to be sold, a source for each need.
@@ -70,7 +71,9 @@ fn unit_of(phone: Phone, workshop: Workshop) -> Unit {
     model: workshop.models.keys().find(model.name) else panic("a phone's model is the workshop's"),
     open_minutes: model.open_minutes,
     is_reusable: model.parts.map(
-      (name, part) => not phone.broken.has(name) and not part.destroys.has(name)
+      (name, part) => not phone.is_kept
+        and not phone.broken.has(name)
+        and not part.destroys.has(name)
     ),
     needs: positions_where(model.parts.keys(), name => replaced.has(name)),
     price: model.price,

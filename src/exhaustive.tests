@@ -70,6 +70,7 @@ fn best_filling(
 }
 
 pub fn can_give(donor: Phone, taken: List<Text>, part: Text) -> Bool {
+  if donor.is_kept { return false }
   if taken.has(part) or donor.broken.has(part) or not donor.model.parts.has(part) { return false }
   wanted = taken + [part]
   wanted.all(reached => wanted.all(each => not donor.model.parts[reached].destroys.has(each)))

@@ -1,7 +1,7 @@
 import random { Rng }
-import ./fixtures { crate_of, limits_of, one_spare_screen, sell, strip }
+import ./fixtures { crate_of, keeping, limits_of, one_spare_screen, sell, strip }
 import ./plain_replay { plain_first_tries, plain_replay }
-import ./random_crates { random_crate, random_limits }
+import ./random_crates { random_crate, random_limits, with_some_kept }
 
 fn repair(id: Str, part: Str, donor: Str) -> OldRepair {
   OldRepair { id, donors: Map.of_pairs([(part, donor)]) }
@@ -154,6 +154,22 @@ test "one attempt that's undone for a limit decides the list, though the others 
   expect first.dropped.is_empty() and first.over_limit == ["b"]
 }
 
+test "a part that's asked of a kept phone is bought, or else the repair is dropped" {
+  rows: List<Text> = ["a,Mini,board", "b,Mini,screen"]
+  repairs = [repair("b", "screen", "a")]
+  bought = OldPlan.replay(keeping(crate_of(rows, one_spare_screen), ["a"]), repairs)
+  expect bought.draft.plan().fates == [:shelve, sell([("screen", :spare(0))])]
+
+  lacking = OldPlan.replay(keeping(crate_of(rows), ["a"]), repairs)
+  expect lacking.draft.plan().fates == [:shelve, :shelve] and lacking.dropped == ["b"]
+}
+
+test "a second try finds that part in an open donor" {
+  crate = keeping(crate_of(["a,Mini,", "b,Mini,screen", "c,Mini,battery", "d,Mini,board"]), ["a"])
+  replayed = OldPlan.replay(crate, [repair("b", "screen", "a"), repair("d", "board", "c")])
+  expect replayed.draft.plan().fates[..2] == [:shelve, sell([("screen", :donor(2))])]
+}
+
 // Another module may be less careful than this one. So a repair may leave out a part, ask for
 // one that it doesn't need, or name any donor, though it's usually one of the first three phones.
 fn random_repair(crate: Crate, edit rng: Rng) -> OldRepair {
@@ -174,7 +190,8 @@ fn random_repairs(crate: Crate, seed: Int) -> List<OldRepair> {
 
 test "whatever the old module answers, the replay makes and drops what a plain one does" {
   seed = each(0..2_000)
-  crate = random_crate(seed, 3 + seed % 10)
+  drawn = random_crate(seed, 3 + seed % 10)
+  crate = each(drawn, with_some_kept(drawn, seed))
   repairs = random_repairs(crate, seed)
   limits = each(Limits {}, random_limits(seed, crate.phones.size))
 

@@ -16,6 +16,7 @@ pub type Plan { pub readonly crate: Frozen<Crate>, pub readonly fates: List<Fate
   claim every_part_fits(@crate, @fates)
   claim sells_only_working_phones(@crate, @fates)
   claim takes_only_what_is_fitted(@fates) and replaces_only_required_parts(@crate, @fates)
+  claim strips_no_kept_phone(@crate, @fates)
 
 // A donor's part goes into one phone, and the donor isn't sold as if it still had it.
 spec fn uses_donor_parts_once(fates: [Fate]) -> Bool {
@@ -103,6 +104,12 @@ spec fn replaces_only_required_parts(crate: Crate, fates: [Fate]) -> Bool {
   }
 }
 
+spec fn strips_no_kept_phone(crate: Crate, fates: [Fate]) -> Bool {
+  every at, phone in crate.phones {
+    if fates.get(at) is some(:strip(_)) { not phone.is_kept }
+  }
+}
+
 spec fn keeps_the_rules(crate: Crate, fates: [Fate]) -> Bool {
   fates.size == crate.phones.size
     and uses_donor_parts_once(fates)
@@ -111,6 +118,7 @@ spec fn keeps_the_rules(crate: Crate, fates: [Fate]) -> Bool {
     and sells_only_working_phones(crate, fates)
     and takes_only_what_is_fitted(fates)
     and replaces_only_required_parts(crate, fates)
+    and strips_no_kept_phone(crate, fates)
 }
 
 // Returns none if the fates break a rule.
@@ -125,7 +133,7 @@ pub fn Plan.checked(take crate: Frozen<Crate>, take fates: List<Fate>) -> Plan? 
   for at, fate in fates {
     is_sound = match fate {
       :shelve => true
-      :strip(taken) => can_strip(crate, fates, at, taken)
+      :strip(taken) => not crate.phones[at].is_kept and can_strip(crate, fates, at, taken)
       :sell(sources) => can_sell(crate, fates, at, sources)
     }
 

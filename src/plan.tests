@@ -1,5 +1,5 @@
 // Each refusal is tested beside a plan that differs only in keeping the rule.
-import ./fixtures { crate_of, one_spare_screen, sell, strip }
+import ./fixtures { crate_of, keeping, one_spare_screen, sell, strip }
 
 fn is_accepted(rows: [Text], take fates: List<Fate>) -> Bool {
   Plan.checked(crate_of(rows, one_spare_screen), fates) is not none
@@ -52,6 +52,13 @@ test "a phone isn't sold with a destroyed part, whether its own or a donor's" {
     strip([("battery", 1), ("screen", 1)]),
     sell([battery, ("screen", :donor(0))]),
   ])
+}
+
+test "a kept phone can't be a donor, but can take a donor's part" {
+  crate = crate_of(["a,Mini,board", "b,Mini,screen"])
+  fates: List<Fate> = [strip([("screen", 1)]), sell([("screen", :donor(0))])]
+  expect Plan.checked(keeping(crate, ["b"]), fates) is not none
+  expect Plan.checked(keeping(crate, ["a"]), fates) is none
 }
 
 test "fates have to name things that exist" {

@@ -47,6 +47,16 @@ pub fn random_crate(seed: Int, size: Size) -> Frozen<Crate> {
   Frozen.of(Crate { workshop, phones })
 }
 
+// The same crate, with about a third of its phones kept.
+pub fn with_some_kept(take crate: Frozen<Crate>, seed: Int) -> Frozen<Crate> {
+  var rng = random.stream(seed, 3)
+  crate.edit_value(each => {
+    for edit phone in each.phones { phone.is_kept = rng.chance(0.33) }
+  })
+
+  crate
+}
+
 // One limit or both, from nothing up to about what a crate of this size could use.
 pub fn random_limits(seed: Int, size: Size) -> Limits {
   var rng = random.stream(seed, 2)

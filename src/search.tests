@@ -1,11 +1,11 @@
 import ./accounts { Accounts }
 import ./crate { Phone }
 import ./exhaustive { best_profit_in_grosze }
-import ./fixtures { crate_of, limits_of, one_spare_screen, sell, strip }
+import ./fixtures { crate_of, keeping, limits_of, one_spare_screen, sell, strip }
 import ./legacy { Legacy }
 import ./limits { Limits }
 import ./plan { Fate }
-import ./random_crates { random_crate, random_limits }
+import ./random_crates { random_crate, random_limits, with_some_kept }
 import ./workshop { Workshop, Zloty }
 
 fn best_fates(crate: Frozen<Crate>) -> List<Fate> { improve(Draft(crate), 2_000).plan().fates }
@@ -52,6 +52,19 @@ test "it finds the best plan for small crates under limits" {
   seed = each(0..1_000)
   crate = random_crate(seed, 2 + seed % 6)
   expect_best_plan(crate, random_limits(seed, crate.phones.size), 5_000)
+}
+
+test "a kept phone may be repaired, sold as it is or shelved" {
+  crate = crate_of(["a,Mini,", "b,Maxi,screen", "c,Mini,board"], one_spare_screen)
+  expect best_fates(keeping(crate, ["a", "b", "c"]))
+    == [sell([]), sell([("screen", :spare(0))]), :shelve]
+}
+
+test "it finds the best plan that's left when some phones are kept, with and without limits" {
+  set_time_limit(120s)
+  seed = each(0..500)
+  crate = with_some_kept(random_crate(seed, 2 + seed % 6), seed)
+  expect_best_plan(crate, each(Limits {}, random_limits(seed, crate.phones.size)), 5_000)
 }
 
 const example_workshop: [u8] = embed "../examples/workshop.json"
