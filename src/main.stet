@@ -1,4 +1,4 @@
-// donors [--rounds N] [--minutes N] [--cash AMOUNT] [--rest FILE] WORKSHOP CRATE...
+// donors [--rounds N] [--minutes N] [--cash AMOUNT] [--keep ID]... [--rest FILE] WORKSHOP CRATE...
 import cli
 import glue
 import io
@@ -19,6 +19,7 @@ data Options {
   rounds: Size = 500_000,  // how many changes the search tries
   minutes: MinuteLimit?,   // the most bench minutes that a plan may take
   cash: CashLimit?,        // the most that a plan may spend on spares, in złoty
+  keep: List<Text>,        // a phone that neither plan may strip
   rest: cli.File?,         // save the shelved phones and the donors as a crate, in a new file
 }
 
@@ -30,6 +31,7 @@ Options is cli.Cli {
   rounds as "--rounds N",
   minutes as "--minutes N",
   cash as "--cash AMOUNT",
+  keep as "--keep ID",
   rest as "--rest FILE"
 }
 
@@ -48,7 +50,8 @@ fn plan_crate(options: Options) -> Planned {
     fail Mistake { message: "{options.workshop}: {e.message}" }
   }
 
-  crate = Crate.join(options.crates.map(file => read_crate_file(file, workshop)), workshop)
+  var crate = Crate.join(options.crates.map(file => read_crate_file(file, workshop)), workshop)
+  crate.keep(options.keep)
   old_repairs = Legacy.choose_donors(old_plan.handsets(crate))
   limits = Limits { minutes: options.minutes, cash: options.cash }
   replayed = OldPlan.replay(Frozen.of(crate), old_repairs, limits)

@@ -32,6 +32,7 @@ fn instructions(plan: Plan) -> List<Text> {
     label = "{phone.id} ({phone.model.name})"
     minutes = bench_minutes(phone.model, fate)
     match fate {
+      :shelve if phone.is_kept => shelve.push("{label}, keep whole")
       :shelve => shelve.push(label)
       :strip(taken) => {
         strip.push("{label}, {minutes} min")
