@@ -16,7 +16,7 @@ class Bench:
         self.new_parts = Counter()  # By model and part.
         self.tray = set()  # Each salvaged part, with its donor and the phone that it's for.
         self.tally = Tally()
-        self.unsold = {}  # The parts that still work in each phone that's kept.
+        self.unsold = {}  # The parts that still work in each phone that isn't sold.
 
     def follow(self, sections):
         """Takes each section's entries by its title. An entry is a heading and then its steps."""
@@ -47,6 +47,7 @@ class Bench:
 
     def strip(self, heading, *steps):
         donor, minutes = self.pick_up(heading, r", (\d+) min")
+        assert donor not in self.shop.kept, f"{donor} was to be kept whole"
         taken = []
         for step in steps:
             pattern = r"take the (\w+) for (\w+)(?:, at the cost of the (.+))?"
@@ -85,7 +86,8 @@ class Bench:
         self.sell(phone, self.shop.working(phone), price)
 
     def shelve(self, heading):
-        (phone,) = self.pick_up(heading, "")
+        phone, mark = self.pick_up(heading, "(, keep whole)?")
+        assert bool(mark) == (phone in self.shop.kept), heading
         self.unsold[phone] = self.shop.working(phone)
 
     def stocktaking(self):

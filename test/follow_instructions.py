@@ -42,16 +42,17 @@ def read_columns(table):
     return [{row[0]: Fraction(row[column]) for row in rows} for column in (1, 2)]
 
 
-def follow(workshop_file, crate_file, *options, limits=Limits()):
+def follow(workshop_file, crate_file, *options, limits=Limits(), kept=()):
     """Returns the old plan's profit and the chosen one's."""
     command = [os.environ["PROGRAM"], *options, *limits.options(), workshop_file, crate_file]
+    command += [f"--keep={phone}" for phone in kept]
     text = subprocess.check_output(command, encoding="utf-8")
     rest = Path("rest.csv")
     rest.unlink(missing_ok=True)
     again = subprocess.check_output([*command, "--rest", rest], encoding="utf-8")
     assert text == again, "two runs differ"
 
-    shop = Shop(workshop_file, crate_file)
+    shop = Shop(workshop_file, crate_file, kept)
     report = REPORT.fullmatch(text)
     old_column, chosen_column = read_columns(report["table"])
     bench = Bench(shop)
@@ -118,6 +119,13 @@ def random_limits(rng):
     return rng.choice([Limits(minutes=minutes), Limits(grosze=grosze), Limits(minutes, grosze)])
 
 
+def random_kept(size, rng):
+    """Some of a drawn crate's ids, which may repeat."""
+    return [f"P{number}" for number in rng.choices(range(size), k=rng.randint(1, size))]
+
+
+assert "--keep ID" in subprocess.check_output([os.environ["PROGRAM"], "--help"], encoding="utf-8")
+
 example = ROOT / "examples/workshop.json"
 assert follow(example, ROOT / "examples/crate.csv") == (Fraction("1392.49"), Fraction("2037.99"))
 
@@ -130,11 +138,14 @@ for size in range(0, 40, 3):
 for seed in range(100):
     rng = random.Random(seed)
     models = rng.sample(list(refurb.PRICES), rng.randint(1, 4))
-    crate = random_crate(rng.randint(2, 60), rng, models)
+    size = rng.randint(2, 60)
+    crate = random_crate(size, rng, models)
     try:
         workshop, rounds = random_workshop(rng), rng.choice(["0", "20", "2000"])
         follow(workshop, crate, "--rounds", rounds)
         follow(workshop, crate, "--rounds", rounds, limits=random_limits(rng))
+        limits = rng.choice([Limits(), random_limits(rng)])
+        follow(workshop, crate, "--rounds", rounds, limits=limits, kept=random_kept(size, rng))
     except Exception as failure:
         failure.add_note(f"This is the workshop and crate of seed {seed}.")
         raise

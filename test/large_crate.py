@@ -26,6 +26,15 @@ old_profit = text.split("Profit (zł)")[1].split()[0]
 assert old_profit == f"{PAIRS * 838.5:.2f}", old_profit
 assert "LEFT OUT" not in text
 
+# With a fifth of the donors kept, the old plan has no battery for their B's.
+kept = PAIRS // 5
+keeps = [f"--keep=A{n}" for n in range(kept)]
+text = subprocess.check_output(command + keeps, encoding="utf-8", timeout=60)
+old_profit = text.split("Profit (zł)")[1].split()[0]
+assert old_profit == f"{(PAIRS - kept) * 838.5:.2f}", old_profit
+assert text.count(", keep whole\n") == kept
+assert len(text.split("FOR LACK OF A PART")[1].split(",")) == kept
+
 # With time for two fifths of them, each of the rest is undone on its last attempt.
 fitting = PAIRS * 2 // 5
 command.append(f"--minutes={fitting * 150}")

@@ -56,11 +56,12 @@ def in_zloty(amount):
 class Shop:
     """A phone is known by its id."""
 
-    def __init__(self, workshop_file, crate_file):
+    def __init__(self, workshop_file, crate_file, kept=()):
         workshop = json.loads(workshop_file.read_text(), parse_float=Fraction)
         rows = list(csv.DictReader(crate_file.read_text().splitlines()))
         self.hourly_rate = Fraction(workshop["hourly_rate"])
         self.spares = workshop["spares"]
+        self.kept = set(kept)
         self.models = {row["id"]: row["model"] for row in rows}
         self.broken = {row["id"]: row["broken"].replace("+", " ").split() for row in rows}
         self.teardowns = {row["id"]: workshop["models"][row["model"]] for row in rows}
@@ -86,7 +87,7 @@ class Shop:
 
     def can_give(self, donor, taken):
         whole = self.working(donor) - self.destroyed(donor, taken)
-        return len(set(taken)) == len(taken) and set(taken) <= whole
+        return donor not in self.kept and len(set(taken)) == len(taken) and set(taken) <= whole
 
     def strip_minutes(self, donor, taken):
         teardown = self.teardowns[donor]
