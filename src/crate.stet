@@ -100,8 +100,22 @@ pub fn Crate.join(take files: List<CrateFile>, take workshop: Workshop) -> Crate
   Crate { workshop, phones }
 }
 
+pub spec fn is_same_id(a: Text, b: Text) -> Bool { appearance(a) == appearance(b) }
+
 // Marks the phones that these ids name as kept.
 pub fn Crate.keep(edit self, ids: [Text]) {
+  claim succeeds == every id in ids {
+    any phone in old @phones { is_same_id(id, phone.id) }
+  }
+
+  claim identical(@workshop, old @workshop) and @phones.size == old @phones.size
+  claim if succeeds {
+    every at, phone in old @phones {
+      is_named = any id in ids { is_same_id(id, phone.id) }
+      identical(@phones[at], Phone { ..phone, is_kept: phone.is_kept or is_named })
+    }
+  }
+
   // Comparing ids takes a while in a large crate.
   if ids.is_empty() { return }
 

@@ -4,11 +4,12 @@ import glue
 import io
 import system
 import ./choice { Choice }
-import ./crate { Crate, CrateFile, csv_of }
+import ./crate { Crate, CrateFile, csv_of, is_same_id }
 import ./leftovers { leftovers }
 import ./legacy { Legacy }
 import ./limits { CashLimit, Limits, MinuteLimit }
 import ./old_plan { OldPlan, UnknownPhone }
+import ./plan { Plan }
 import ./report
 import ./workshop { Mistake, Workshop }
 
@@ -45,7 +46,26 @@ fn read_crate_file(file: cli.File, workshop: Workshop) -> CrateFile {
 
 data Planned { choice: Choice, text: Text }
 
+// The phone with this id isn't stripped, and no part of it goes into another.
+spec fn leaves_whole(plan: Plan, id: Text) -> Bool {
+  every at, phone in plan.crate.phones {
+    if is_same_id(id, phone.id) {
+      plan.fates[at] is not :strip(_) and every fate in plan.fates {
+        if fate is :sell(sources) {
+          every _, source in sources { source != :donor(at) }
+        }
+      }
+    }
+  }
+}
+
 fn plan_crate(options: Options) -> Planned {
+  claim if succeeds {
+    every id in options.keep {
+      leaves_whole(result.choice.chosen.plan, id) and leaves_whole(result.choice.former.plan, id)
+    }
+  }
+
   workshop = Workshop.read(io.read(options.workshop.path()), Legacy.catalog()) catch Mistake(e) {
     fail Mistake { message: "{options.workshop}: {e.message}" }
   }

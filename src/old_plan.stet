@@ -38,6 +38,8 @@ pub fn OldPlan.replay(
   repairs: [OldRepair],
   limits: Limits = Limits {},
 ) -> OldPlan {
+  claim if succeeds { identical(result.draft.crate, crate) }
+
   var draft = Draft(crate, limits), dropped = List<Dropped>()
   for repair in located(crate, repairs) {
     outcome = first_try(edit draft, repair)
