@@ -60,6 +60,23 @@ that fails leaves no new file.
 Several crate files are planned as one, in the order given. Each has its own header and separator,
 and no id may repeat across them. Spare stock isn't carried, so keep the workshop file up to date.
 
+## Keeping a phone whole
+    tmp/main workshop.json crate.csv --keep P07 --keep P09
+
+`--keep ID` says that a phone mustn't be stripped, as when its part is on the way. Give it once for
+each phone, from any of the crate files. If there's no such phone, the run exits with 2 and prints no
+plan. A kept phone may still be repaired and sold, or sold as it is. If it's shelved, it's marked:
+
+    SHELVE
+      P07 (Orzel X), keep whole
+
+The old plan can't strip it either. A part that the old module wanted from it has to come from
+elsewhere, or that repair is left out. So both columns may differ from those of a run without
+`--keep`. To see what keeping a phone costs, compare the two runs' chosen plans.
+
+`--rest` carries it like any shelved phone, and doesn't record that it was kept, so name it again on
+the next run.
+
 ## The files
 **The crate** is UTF-8 CSV, with commas or semicolons, and the columns `id`, `model` and `broken`.
 Join broken parts with `+`, as in `board+camera`, and leave the cell empty if the phone works.
@@ -86,6 +103,7 @@ keep these rules. If a plan ever failed it, the program would stop without print
   destroyed in reaching another, whether in that phone or in its donor. That goes by the `destroys`
   lists of the parts that are taken out, so each list has to be complete.
 - Each part that's taken from a donor goes into the phone that it's taken for.
+- No kept phone is stripped.
 
 Both plans are also checked against `--minutes` and `--cash` on every run, by a check that's proved
 to go by their real minutes and spares.
@@ -98,6 +116,9 @@ to go by their real minutes and spares.
 - The chosen plan never earns less than the old plan as it was replayed, second tries included, and
   is that plan unless it earns strictly more.
 - The chosen plan never loses money, or earns less than selling only the phones that already work.
+- `--keep` marks just the phones that it names, and an id is refused just if it names none. That
+  neither plan takes a part from those phones then follows from the check above. Which ids count as
+  the same is only tested.
 - The phones that are carried forward are just the shelved ones and the donors with a working part,
   in the crate's order. Each shows as working just the parts that didn't arrive broken, and weren't
   taken or destroyed. Writing them to the file is only tested.
@@ -106,18 +127,20 @@ to go by their real minutes and spares.
 **Only tested,** since the proofs start from the values that were read, and stop before printing:
 - *Replaying the old module's answer as a plan* (NOTES.md says how), including which second tries
   succeed and where their parts come from, and which repairs a limit drops. The replay matches a
-  plain one on 2,000 generated crates with arbitrary answers, with and without limits. A script also
-  works out the old plan's column and its dropped repairs from the old module's own answer. Another
-  runs 100,000 phones, half of which need a second try.
+  plain one on 2,000 generated crates with arbitrary answers, with and without limits and kept
+  phones. A script also works out the old plan's column and its dropped repairs from the old module's
+  own answer. Another runs 100,000 phones, half of which need a second try.
 - *Printing.* That script follows the printed instructions part by part. It checks each line,
-  including who a part is for and each phone's minutes, and every row of the table. It runs in 100
-  generated workshops, with and without limits, and in the example one with up to 20,000 phones.
+  including who a part is for, each phone's minutes and `keep whole`, and every row of the table. It
+  runs in 100 generated workshops, with and without limits and kept phones, and in the example one
+  with up to 20,000 phones.
 - *The file for what's left.* That script compares it with what remains on its bench. Awkward ids
   read back unchanged in 3,000 generated crates. Other tests have it exist already, or fail each
   step of saving it, or the printing.
 - *Input:* reading the crates and the limits, reading the workshop's rate, times, spares and
   destroyed parts, and calling Python.
 - *How good the search is.* It earns as much as trying every plan on 1,000 generated crates of up to
-  seven phones, and on 1,100 under limits. On 1,000 more, with and without limits, even a very short
-  search shelves no working phone, and keeps no repair or donor that loses money.
+  seven phones, on 1,100 under limits, and on 500 with kept phones. On 1,000 more, with and without
+  limits and kept phones, even a very short search shelves no working phone, and keeps no repair or
+  donor that loses money.
 - *That a run doesn't stop early,* as it would if a plan failed a check or a total overflowed.
