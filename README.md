@@ -72,7 +72,9 @@ plan. A kept phone may still be repaired and sold, or sold as it is. If it's she
 
 The old plan can't strip it either. A part that the old module wanted from it has to come from
 elsewhere, or that repair is left out. So both columns may differ from those of a run without
-`--keep`. To see what keeping a phone costs, compare the two runs' chosen plans.
+`--keep`. To see what keeping a phone costs in a crate of a few dozen, compare the two runs' chosen
+plans. With 200 phones or more, the search's own luck can move the profit by hundreds of złoty either
+way, and hide that cost.
 
 `--rest` carries it like any shelved phone, and doesn't record that it was kept, so name it again on
 the next run.
@@ -95,36 +97,36 @@ adapt the calls in src/legacy.py and build again. The examples, and the tests th
 the stand-in's models.
 
 ## What's proved
-**Checked on every run,** for both plans, by a check that's proved to let through just the plans that
-keep these rules. If a plan ever failed it, the program would stop without printing instructions.
+The proofs are about the plan that the program works out. Reading your files and printing the plan
+are only tested. A part counts as destroyed only if it's in the `destroys` list of one that's taken
+out, so each list has to be complete.
+
+**Checked on every run,** for both plans. The checks are proved to pass a plan just if it keeps these
+rules. If a plan ever failed one, the program would stop without printing instructions.
 - No part is used twice, no donor is also sold, and no more spares are bought than are in stock.
 - A part only goes into a model that requires it and that it fits.
-- A phone that's for sale has every required part: none that arrived broken, and none that's
-  destroyed in reaching another, whether in that phone or in its donor. That goes by the `destroys`
-  lists of the parts that are taken out, so each list has to be complete.
+- A phone that's for sale has every required part working. None of them arrived broken, or is
+  destroyed in reaching another, whether in that phone or in its donor.
 - Each part that's taken from a donor goes into the phone that it's taken for.
 - No kept phone is stripped.
-
-Both plans are also checked against `--minutes` and `--cash` on every run, by a check that's proved
-to go by their real minutes and spares.
+- Neither plan exceeds `--minutes` or `--cash`. That your limits reach this check is only tested.
 
 **Proved:** the search always ends. And in every run that gets as far as choosing a plan:
 - Both plans' sales, spares, minutes, labor and profit are as NOTES.md defines them, to the grosz.
   Each spare that's fitted is paid for, and no other. src/costing.stet has the definitions.
 - Second tries change no old repair that's already finished. It keeps the same parts from the same
   places.
-- The chosen plan never earns less than the old plan as it was replayed, second tries included, and
-  is that plan unless it earns strictly more.
+- The chosen plan never earns less than the old plan, and is that plan unless it earns strictly more.
+  That's the old plan as the table shows it: with its second tries, your limits and your kept phones.
 - The chosen plan never loses money, or earns less than selling only the phones that already work.
-- `--keep` marks just the phones that it names, and an id is refused just if it names none. That
-  neither plan takes a part from those phones then follows from the check above. Which ids count as
-  the same is only tested.
+- `--keep` marks the phones that it names and no others, and neither plan takes a part from them. An
+  id is refused just if no phone has it. Which ids count as the same is only tested.
 - The phones that are carried forward are just the shelved ones and the donors with a working part,
   in the crate's order. Each shows as working just the parts that didn't arrive broken, and weren't
   taken or destroyed. Writing them to the file is only tested.
 - Reading the workshop gives each model just the price, required parts and fits that came from Python.
 
-**Only tested,** since the proofs start from the values that were read, and stop before printing:
+**Only tested:**
 - *Replaying the old module's answer as a plan* (NOTES.md says how), including which second tries
   succeed and where their parts come from, and which repairs a limit drops. The replay matches a
   plain one on 2,000 generated crates with arbitrary answers, with and without limits and kept
