@@ -30,20 +30,60 @@ data Row { id: Text, model: Text, broken: Text }
 
 Row is csv.Csv
 
-// An extra column may share its heading with another, but one that's needed may not.
+// Where a file has the columns that are needed. Any other is extra.
+data Columns { id: Size, model: Size, broken: Size }
+
+fn Columns.find(header: [Text]) -> Columns? {
+  names = header.map(heading => unpadded(heading))
+  Columns {
+    id: try names.find("id"),
+    model: try names.find("model"),
+    broken: try names.find("broken"),
+  }
+}
+
+fn Columns.row_of(self, cells: [Text]) -> Row {
+  Row { id: unpadded(cells[@id]), model: unpadded(cells[@model]), broken: unpadded(cells[@broken]) }
+}
+
+const padding = ascii_set(" \t")
+
+fn unpadded(cell: Str) -> Str { cell.trim_chars(padding) }
+
 fn rows_of(text: Str) -> List<Row> {
   separator = csv.guess_separator(text)
-  var header = csv.reader(text, separator)
-  if header.next() {
-    for name in csv.column_names<Row>() {
-      if header.row.count(heading => heading.trim() == name) > 1 {
-        fail Mistake { message: "two columns are named {name}" }
-      }
+  var reader = csv.reader(text, separator)
+  header: List<Text> = if reader.next() { copy reader.row } else { [] }
+  refuse_second_columns(header)
+  columns = Columns.find(header) else refuse_missing_column(text, separator)
+
+  var rows = List<Row>()
+  while reader.next() {
+    if reader.row.size != header.size {
+      fail csv.ParseError { line: reader.line, kind: :wrong_cell_count }
     }
+
+    if reader.row.all(cell => cell.is_empty()) { continue }
+    rows.push(columns.row_of(reader.row))
   }
 
+  rows
+}
+
+// An extra column may share its heading with another, but one that's needed may not.
+fn refuse_second_columns(header: [Text]) {
+  for name in csv.column_names<Row>() {
+    if header.count(heading => heading.trim() == name) > 1 {
+      fail Mistake { message: "two columns are named {name}" }
+    }
+  }
+}
+
+// The library's message says which column it is, and which headings it found in its place.
+fn refuse_missing_column(text: Str, separator: csv.Separator) -> never {
   options = csv.Options { separator, header_rules: csv.HeaderRules { duplicate_names: :first } }
-  csv.decode_with<Row>(text, options, skip_empty_rows: true, csv.RecordOptions { trim_cells: true })
+  _ = csv.decode_with<Row>(text, options, records: csv.RecordOptions { trim_cells: true })
+  panic("a header that lacks a column can't be decoded")
 }
 
 pub fn Crate.read(text: Str, take workshop: Workshop) -> Crate {
