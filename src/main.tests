@@ -1024,3 +1024,25 @@ test "the old plan's only donor is spared if it's kept, however short the search
 
     """
 }
+
+// Runs on a crate's whole file, with a file to save.
+fn run_on_file(text: Str) -> u8 {
+  Fs.files["crate.csv"] = copy text.bytes
+  run("crate.csv --rest rest.csv --rounds 100000")
+}
+
+fn refused(message: Str) -> Bool {
+  complained("crate.csv: {message}") and not Fs.files.has("rest.csv")
+}
+
+test "a fault under an empty heading is refused, by its line" {
+  (rows, line) =
+    each(("A,Orzel X,coil,board\n", 2), ("B,Sokol 8,port, \nA,Orzel X,coil,board\n", 3))
+  expect run_on_file("id,model,broken,\n{rows}") == 2
+  expect refused("a cell is filled in under an empty heading, on line {line}")
+}
+
+test "a second broken column is refused, though it has a capital" {
+  expect run_on_file("id,model,broken,Broken\nA,Orzel X,,board\n") == 2
+  expect refused("two columns are named broken")
+}
