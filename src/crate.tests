@@ -1,5 +1,6 @@
 import random
 import ./fixtures { catalog, crate_of, keeping, workshop_json, workshop_with }
+import ./random_sheets { any_of, blanks, random_sheet }
 
 test "a phone may have any number of broken parts" {
   phones = crate_of(["a,Mini,", "b, Maxi ,board + screen+board"]).phones
@@ -144,6 +145,37 @@ test "a column that's needed can't be given twice" {
   (name, cell) = each(("id", "b"), ("model", "Maxi"), ("broken", "board"))
   heading = each("{name}", " {name}\t", "\"{name}\"")
   expect read_columns(with_column(one_phone, heading, cell)) fails Mistake { .. }
+}
+
+test "a drawn file is read as just the phones that it lists" {
+  var rng = random.new(each(0..1_000))
+  sheet = random_sheet(edit rng)
+  expect sheet.read() == sheet.phones
+}
+
+test "a column with an empty heading is ignored just while it's empty" {
+  var rng = random.new(each(0..500)), sheet = random_sheet(edit rng)
+  column = sheet.add_column(any_of(blanks, edit rng), blanks, edit rng)
+  expect sheet.read() == sheet.phones
+
+  row = rng.between(1, sheet.rows.size - 1)
+  sheet.rows[row][column] = sheet.typed(any_of(["board", " x ", "0", "\nrysa"], edit rng), edit rng)
+  expect sheet.read() fails Mistake(e)
+    and e.message == "a cell is filled in under an empty heading, on line {sheet.line_of(row)}"
+}
+
+test "no other heading may read as one that's needed, whatever is under it" {
+  var rng = random.new(each(0..500)), sheet = random_sheet(edit rng)
+  name = any_of(["id", "model", "broken"], edit rng)
+  var heading = any_of(["", " ", "\u{a0}"], edit rng)
+  for letter in name.chars {
+    heading.add(any_of(["{letter}", "{letter}".upper_ascii()], edit rng))
+  }
+
+  heading.add(any_of(["", " ", "\u{a0}", "\n"], edit rng))
+
+  _ = sheet.add_column(heading, ["", "board"], edit rng)
+  expect sheet.read() fails Mistake(e) and e.message == "two columns are named {name}"
 }
 
 test "a crate's file has a header, even with no phones" {

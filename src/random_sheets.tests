@@ -1,0 +1,66 @@
+// Crates' files as people fill them in, each with the phones that it's meant to list.
+import csv
+import random { Rng }
+import ./crate { Crate, Phone }
+import ./fixtures { workshop_with }
+
+// The header is row 0. Each cell is as it's typed, with any quotes.
+pub data Sheet { phones: List<Phone>, rows: List<List<Text>>, separator: csv.Separator, ending: Text }
+
+pub fn Sheet.read(self) -> List<Phone> {
+  text = @rows.map(row => row.join("{Char(@separator)}")).join(@ending)
+  Crate.read(text, workshop_with()).phones
+}
+
+// The line on which a row starts.
+pub fn Sheet.line_of(self, row: Size) -> Int {
+  1 + row + @rows[..row].sum(cells => cells.sum(cell => cell.count("\n")))
+}
+
+// Puts a column at any place among those that are there, and returns that place.
+pub fn Sheet.add_column(edit self, heading: Str, cells: [Text], edit rng: Rng) -> Size {
+  column = rng.below(@rows[0].size + 1)
+  for at in 0..@rows.size {
+    text: Text = if at == 0 { heading } else { any_of(cells, edit rng) }
+    @rows[at].insert(column, @typed(text, edit rng))
+  }
+
+  column
+}
+
+// A cell has quotes if it needs them, and sometimes if it doesn't.
+pub fn Sheet.typed(self, text: Str, edit rng: Rng) -> Text {
+  needs_quotes = text.has(@separator) or text.has('\n') or text.has('"')
+  if needs_quotes or rng.chance(0.1) { "\"{text.replace("\"", "\"\"")}\"" } else { text }
+}
+
+pub fn any_of(choices: [Text], edit rng: Rng) -> Text {
+  rng.choice(choices) else panic("there's a choice")
+}
+
+pub const blanks: List<Text> = ["", " ", "  ", "\t", "\u{a0}", "\u{3000}", "\u{200b}", " \n"]
+
+const headings: List<Text> = ["uwagi", "board", "broken 2", "Models", "stan\nobudowy"]
+const notes: List<Text> = ["", " ", "rysa", "board", "Mini", "6\"", "rysa\nna boku", "z\r\nMaxi\r\n"]
+
+pub fn random_sheet(edit rng: Rng) -> Sheet {
+  workshop = workshop_with()
+  phones = List.filled_by(rng.between(1, 5), at => {
+    model = workshop.models[any_of(["Mini", "Maxi"], edit rng)]
+    Phone { id: "p{at}", model, broken: rng.sample(model.parts.keys(), rng.below(3)) }
+  })
+
+  var rows: List<List<Text>> = [["id", "model", "broken"]], order = [0, 1, 2]
+  for phone in phones { rows.push([phone.id, phone.model.name, phone.broken.join("+")]) }
+  rng.shuffle(edit order)
+
+  var sheet = Sheet {
+    phones,
+    rows: rows.map(row => order.map(at => row[at])),
+    separator: if rng.chance(0.5) { ',' } else { ';' },
+    ending: any_of(["\n", "\r\n"], edit rng),
+  }
+
+  for _ in 0..rng.below(3) { _ = sheet.add_column(any_of(headings, edit rng), notes, edit rng) }
+  sheet
+}
