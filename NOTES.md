@@ -76,7 +76,11 @@
   totals far from overflowing. If one ever did, the program would stop without printing a plan.
 - An unknown model, part or JSON field is refused, and so is a repeated or empty id. Names have to
   match the old module's exactly. A crate's extra columns are ignored, and so are empty rows below
-  its header. A second `id`, `model` or `broken` column is refused.
+  its header.
+- A cell counts as empty under an empty heading, and a heading counts as empty, if it has only white
+  space. That includes no-break and zero-width spaces, and line breaks.
+- A second `id`, `model` or `broken` column is refused whatever its capitals, or the white space
+  around its heading. The one that's needed still has to be in small letters.
 - Two ids count as the same if they look alike, as when they differ only in invisible characters,
   in the kind or width of a gap, or in how an accent is encoded. `p1` and `P1` are two phones.
 - Several crate files are one crate, in the order given. An id can't repeat across them either.

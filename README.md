@@ -83,6 +83,12 @@ the next run.
 **The crate** is UTF-8 CSV, with commas or semicolons, and the columns `id`, `model` and `broken`.
 Join broken parts with `+`, as in `board+camera`, and leave the cell empty if the phone works.
 
+Extra columns are ignored, but a crate is refused if one seems to hold more than a note. "Line N" in
+the message is where the row starts, counting every line from 1.
+- A filled cell under an empty heading is refused, and so is a second `id`, `model` or `broken`
+  column, whatever its capitals. **A fault that's typed under any other heading isn't noticed,** even
+  if that heading names a part, so the phone may be sold with it.
+
 **The workshop** is JSON, as in examples/workshop.json, with amounts in złoty.
 - `hourly_rate` is the cost of labor.
 - `models` has the minutes to open and to close each model, and its required `parts`, listed from

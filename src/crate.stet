@@ -64,6 +64,7 @@ fn rows_of(text: Str) -> List<Row> {
     }
 
     if reader.row.all(cell => cell.is_empty()) { continue }
+    refuse_unheaded_cells(reader.row, header, reader.line)
     rows.push(columns.row_of(reader.row))
   }
 
@@ -73,8 +74,17 @@ fn rows_of(text: Str) -> List<Row> {
 // An extra column may share its heading with another, but one that's needed may not.
 fn refuse_second_columns(header: [Text]) {
   for name in csv.column_names<Row>() {
-    if header.count(heading => heading.trim() == name) > 1 {
+    if header.count(heading => unicode.trim(heading).lower_ascii() == name) > 1 {
       fail Mistake { message: "two columns are named {name}" }
+    }
+  }
+}
+
+// Such a cell may be a fault that was typed after a separator, in place of a +.
+fn refuse_unheaded_cells(cells: [Text], header: [Text], line: Size) {
+  for at, cell in cells {
+    if header[at].is_blank() and not cell.is_blank() {
+      fail Mistake { message: "a cell is filled in under an empty heading, on line {line}" }
     }
   }
 }

@@ -134,9 +134,11 @@ fn read_columns(columns: [(Text, Text)]) -> Crate {
 
 const one_phone: List<(Text, Text)> = [("id", "a"), ("model", "Mini"), ("broken", "screen")]
 
-test "extra columns change nothing, wherever they are and whatever they're called" {
-  first = with_column(one_phone, each("", "note", "Broken"), "board")
-  [phone] = read_columns(with_column(first, each("", "note", " note", "Broken"), "b")).phones
+test "extra columns change nothing, wherever they are and whatever else they're called" {
+  (heading, cell) = each(("", " "), ("note", "board"), ("board", "board"))
+  first = with_column(one_phone, heading, cell)
+  (other_heading, other_cell) = each(("", ""), ("note", "b"), (" note", "b"), ("Broken?", "b"))
+  [phone] = read_columns(with_column(first, other_heading, other_cell)).phones
     else panic("a phone was lost or made up")
   expect phone.id == "a" and phone.model.name == "Mini" and phone.broken == ["screen"]
 }

@@ -5,7 +5,12 @@ import ./crate { Crate, Phone }
 import ./fixtures { workshop_with }
 
 // The header is row 0. Each cell is as it's typed, with any quotes.
-pub data Sheet { phones: List<Phone>, rows: List<List<Text>>, separator: csv.Separator, ending: Text }
+pub data Sheet {
+  phones: List<Phone>,
+  rows: List<List<Text>>,
+  separator: csv.Separator,
+  ending: Text,
+}
 
 pub fn Sheet.read(self) -> List<Phone> {
   text = @rows.map(row => row.join("{Char(@separator)}")).join(@ending)
@@ -41,7 +46,10 @@ pub fn any_of(choices: [Text], edit rng: Rng) -> Text {
 pub const blanks: List<Text> = ["", " ", "  ", "\t", "\u{a0}", "\u{3000}", "\u{200b}", " \n"]
 
 const headings: List<Text> = ["uwagi", "board", "broken 2", "Models", "stan\nobudowy"]
-const notes: List<Text> = ["", " ", "rysa", "board", "Mini", "6\"", "rysa\nna boku", "z\r\nMaxi\r\n"]
+
+const notes: List<Text> = [
+  "", " ", "rysa", "board", "Mini", "6\"", "rysa\nna boku", "z\r\nMaxi\r\n",
+]
 
 pub fn random_sheet(edit rng: Rng) -> Sheet {
   workshop = workshop_with()
@@ -51,7 +59,10 @@ pub fn random_sheet(edit rng: Rng) -> Sheet {
   })
 
   var rows: List<List<Text>> = [["id", "model", "broken"]], order = [0, 1, 2]
-  for phone in phones { rows.push([phone.id, phone.model.name, phone.broken.join("+")]) }
+  for phone in phones {
+    rows.push([phone.id, phone.model.name, phone.broken.join("+")])
+  }
+
   rng.shuffle(edit order)
 
   var sheet = Sheet {
@@ -61,6 +72,9 @@ pub fn random_sheet(edit rng: Rng) -> Sheet {
     ending: any_of(["\n", "\r\n"], edit rng),
   }
 
-  for _ in 0..rng.below(3) { _ = sheet.add_column(any_of(headings, edit rng), notes, edit rng) }
+  for _ in 0..rng.below(3) {
+    _ = sheet.add_column(any_of(headings, edit rng), notes, edit rng)
+  }
+
   sheet
 }
