@@ -1046,3 +1046,26 @@ test "a second broken column is refused, though it has a capital" {
   expect run_on_file("id,model,broken,Broken\nA,Orzel X,,board\n") == 2
   expect refused("two columns are named broken")
 }
+
+test "two stray quotes that swallow rows are refused, by the line of the first" {
+  (above, line) = each(("", 2), ("D,Sokol 8,,\"rysa\nna boku\"\n", 4))
+  rows = "A,Orzel X,board,\"rysa\nB,Orzel X,camera,\nC,Orzel X Pro,,ekran 6.1\"\n"
+  expect run_on_file("id,model,broken,uwagi\n{above}{rows}") == 2
+  expect refused("a cell of several lines seems to hold a phone's row, on line {line}")
+}
+
+test "a note may name a model, unless a separator sets it apart in one of several lines" {
+  text = """
+    id;model;broken;wymienione;uwagi
+    A;Orzel X Pro;;screen;"ekran z modelu
+    Orzel X
+    Orzel X, Orzel X Pro
+    z Orzel X; sprawdzony"
+    B;Sokol 8;;board;"dawca; Sokol 8"
+
+    """
+  expect run_on_file(text) == 0
+  expect Stdout.out.starts_with(
+    "SELL AS IS\n  A (Orzel X Pro), 1499.99 zł\n  B (Sokol 8), 520.00 zł\n\nPROFIT"
+  )
+}
