@@ -180,6 +180,53 @@ test "no other heading may read as one that's needed, whatever is under it" {
   expect sheet.read() fails Mistake(e) and e.message == "two columns are named {name}"
 }
 
+// The first quote may be in the heading, and either may be a ditto mark with nothing beside it.
+test "wherever two stray quotes join rows, the crate is refused, so no phone vanishes" {
+  var rng = random.new(each(0..1_000)), sheet = random_sheet(edit rng)
+  column = sheet.add_column("notatki", ["", "rysa"], edit rng)
+  first = rng.below(sheet.rows.size - 1)
+  last = rng.between(first + 1, sheet.rows.size - 1)
+  for edit cells in sheet.rows[first..=last] {
+    for edit cell in cells {
+      cell = cell.replace("\"", "").replace("\r", "").replace("\n", " ")
+    }
+  }
+
+  sheet.rows[first][column] = any_of(["\"", "\"rysa"], edit rng)
+  sheet.rows[last][column] = any_of(["\"", "ekran 6.1\""], edit rng)
+
+  // If the header is swallowed too, the complaint may be about its columns.
+  expect sheet.read() fails Mistake(e)
+    and (first == 0
+      or e.message
+        == "a cell of several lines seems to hold a phone's row, on line {sheet.line_of(first)}")
+}
+
+fn read_note(note: Str) -> Crate {
+  Crate.read("id;model;broken;uwagi\na;Mini;;\"{note}\"", workshop_with())
+}
+
+test "any line of a note is taken for a row if one of its pieces, trimmed, is a model" {
+  line = each("Maxi;", ";Maxi", "b; Maxi\t;board", "b;\u{a0}Maxi")
+  expect read_note(each("{line}\n", "\n{line}", "rysa\r\n{line}\r\nbrak")) fails Mistake {
+    message: "a cell of several lines seems to hold a phone's row, on line 2",
+  }
+
+  expect read_note(line).phones.size == 1
+}
+
+test "no other line is, even if it's a row with a misspelled model" {
+  line = each("Maxi", "b,Maxi,", "b;maxi;", "b;Midi;", "b;Maxi 2;", "b;z Maxi", ";")
+  expect read_note("rysa;\n{line}\n;brak").phones.size == 1
+}
+
+test "a heading that swallows a row is refused, by its own line" {
+  text = "\nid,model,broken,\"uwagi\na,Mini,,6\"\nb,Mini,,"
+  expect Crate.read(text, workshop_with()) fails Mistake {
+    message: "a cell of several lines seems to hold a phone's row, on line 2",
+  }
+}
+
 test "a crate's file has a header, even with no phones" {
   expect csv_of([]) == "id,model,broken\n"
   expect csv_of(crate_of(["a,Mini,", "\"b,\"\"1\"\"\",Maxi,screen + board"]).phones)
