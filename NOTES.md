@@ -81,6 +81,8 @@
   space. That includes no-break and zero-width spaces, and line breaks.
 - A second `id`, `model` or `broken` column is refused whatever its capitals, or the white space
   around its heading. The one that's needed still has to be in small letters.
+- An extra column's heading is checked for swallowed rows like any of its cells. A cell has several
+  lines if it holds a line break, even as its last character.
 - Two ids count as the same if they look alike, as when they differ only in invisible characters,
   in the kind or width of a gap, or in how an accent is encoded. `p1` and `P1` are two phones.
 - Several crate files are one crate, in the order given. An id can't repeat across them either.

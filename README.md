@@ -88,6 +88,10 @@ the message is where the row starts, counting every line from 1.
 - A filled cell under an empty heading is refused, and so is a second `id`, `model` or `broken`
   column, whatever its capitals. **A fault that's typed under any other heading isn't noticed,** even
   if that heading names a part, so the phone may be sold with it.
+- Two stray quotes turn the rows between them into one cell. So a cell of several lines in an extra
+  column is refused if the separator splits one of its lines, and a piece, trimmed, is exactly a model
+  in the workshop file. **A swallowed row with a misspelled model isn't noticed,** and nor is one
+  that's swallowed into an id, so that phone is left out.
 
 **The workshop** is JSON, as in examples/workshop.json, with amounts in złoty.
 - `hourly_rate` is the cost of labor.

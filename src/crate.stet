@@ -42,6 +42,8 @@ fn Columns.find(header: [Text]) -> Columns? {
   }
 }
 
+fn Columns.is_extra(self, at: Size) -> Bool { at != @id and at != @model and at != @broken }
+
 fn Columns.row_of(self, cells: [Text]) -> Row {
   Row { id: unpadded(cells[@id]), model: unpadded(cells[@model]), broken: unpadded(cells[@broken]) }
 }
@@ -50,12 +52,13 @@ const padding = ascii_set(" \t")
 
 fn unpadded(cell: Str) -> Str { cell.trim_chars(padding) }
 
-fn rows_of(text: Str) -> List<Row> {
+fn rows_of(text: Str, workshop: Workshop) -> List<Row> {
   separator = csv.guess_separator(text)
   var reader = csv.reader(text, separator)
   header: List<Text> = if reader.next() { copy reader.row } else { [] }
   refuse_second_columns(header)
   columns = Columns.find(header) else refuse_missing_column(text, separator)
+  refuse_swallowed_rows(reader, columns, separator, workshop)
 
   var rows = List<Row>()
   while reader.next() {
@@ -65,6 +68,7 @@ fn rows_of(text: Str) -> List<Row> {
 
     if reader.row.all(cell => cell.is_empty()) { continue }
     refuse_unheaded_cells(reader.row, header, reader.line)
+    refuse_swallowed_rows(reader, columns, separator, workshop)
     rows.push(columns.row_of(reader.row))
   }
 
@@ -89,6 +93,28 @@ fn refuse_unheaded_cells(cells: [Text], header: [Text], line: Size) {
   }
 }
 
+// Two stray quotes make one cell of all that's between them, which is still valid CSV.
+fn refuse_swallowed_rows(
+  reader: csv.Reader,
+  columns: Columns,
+  separator: csv.Separator,
+  workshop: Workshop,
+) {
+  for at, cell in reader.row {
+    if not (columns.is_extra(at) and cell.has('\n')) { continue }
+    if cell.lines().any(line => looks_like_row(line, separator, workshop)) {
+      fail Mistake {
+        message: "a cell of several lines seems to hold a phone's row, on line {reader.line}",
+      }
+    }
+  }
+}
+
+fn looks_like_row(line: Str, separator: csv.Separator, workshop: Workshop) -> Bool {
+  line.has(separator)
+    and line.split(separator).any(piece => workshop.models.has(unicode.trim(piece)))
+}
+
 // The library's message says which column it is, and which headings it found in its place.
 fn refuse_missing_column(text: Str, separator: csv.Separator) -> never {
   options = csv.Options { separator, header_rules: csv.HeaderRules { duplicate_names: :first } }
@@ -97,7 +123,7 @@ fn refuse_missing_column(text: Str, separator: csv.Separator) -> never {
 }
 
 pub fn Crate.read(text: Str, take workshop: Workshop) -> Crate {
-  rows = rows_of(text) catch e {
+  rows = rows_of(text, workshop) catch e {
     fail match e {
       Mistake(mistake) => mistake
       else => Mistake { message: "{e}" }
