@@ -1069,3 +1069,29 @@ test "a note may name a model, unless a separator sets it apart in one of severa
     "SELL AS IS\n  A (Orzel X Pro), 1499.99 zł\n  B (Sokol 8), 520.00 zł\n\nPROFIT"
   )
 }
+
+test "a row that looks empty doesn't get the crate refused" {
+  text = each(
+    "id;model;broken\nA;Orzel X;\n; ;\n",
+    "id,model,broken\nA,Orzel X,\n \n",
+    "id;model;broken;uwagi\nA;Orzel X;;\n;;\n",
+  )
+  expect run_on_file(text) == 0
+  expect Stdout.out.starts_with("SELL AS IS\n  A (Orzel X), 1150.00 zł\n\nPROFIT")
+}
+
+test "nor do several of any length change the plan" {
+  write_crate("plain.csv", ["A,Orzel X,board", "B,Orzel X,camera"])
+  text = "id;model;broken;uwagi;\r\nA;Orzel X;board;;\r\n; ;\r\n \r\n;;;;;; ;\r\n"
+    + "B;Orzel X;camera;; \r\n; ;;;\r\n;;\r\n"
+  Fs.files["crate.csv"] = copy text.bytes
+  plan = output_of("crate.csv")
+  expect plan == output_of("plain.csv")
+  expect plan.starts_with("STRIP\n  A (Orzel X), 25 min\n    take the camera for B\n")
+  expect plan.contains("Profit (zł)       1050.00      1050.00\n")
+}
+
+test "a row that has something in it but no id is refused, by its line" {
+  text = "id,model,broken,uwagi\nA,Orzel X,,\"rysa\nna boku\"\n,,,\n,Orzel X,board,\n"
+  expect run_on_file(text) == 2 and refused("a phone has no id, on line 5")
+}
