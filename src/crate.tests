@@ -227,6 +227,33 @@ test "a heading that swallows a row is refused, by its own line" {
   }
 }
 
+test "rows that look empty never change the phones" {
+  var rng = random.new(each(0..1_000)), sheet = random_sheet(edit rng)
+  sheet.add_blank_rows(edit rng)
+  expect sheet.read() == sheet.phones
+}
+
+test "a row with any one cell filled in is never taken for an empty one" {
+  var rng = random.new(each(0..1_000)), sheet = random_sheet(edit rng)
+  sheet.add_blank_rows(edit rng)
+  size = sheet.rows[0].size + each(-1, 0, 1)
+  var cells = List.filled_by(size, _ => sheet.typed(any_of(blanks, edit rng), edit rng))
+  filled = rng.below(size)
+  cells[filled] = "x"
+  row = rng.between(1, sheet.rows.size)
+  sheet.rows.insert(row, cells)
+
+  complaint = if size != sheet.rows[0].size {
+    "a row has a different number of cells than the header, on line {sheet.line_of(row)}"
+  } else if sheet.rows[0][filled] == "id" {
+    "x: the workshop file has no model"
+  } else {
+    "a phone has no id, on line {sheet.line_of(row)}"
+  }
+
+  expect sheet.read() fails Mistake(e) and e.message.starts_with(complaint)
+}
+
 test "a crate's file has a header, even with no phones" {
   expect csv_of([]) == "id,model,broken\n"
   expect csv_of(crate_of(["a,Mini,", "\"b,\"\"1\"\"\",Maxi,screen + board"]).phones)

@@ -33,6 +33,14 @@ pub fn Sheet.add_column(edit self, heading: Str, cells: [Text], edit rng: Rng) -
   column
 }
 
+// Puts rows of any length that look empty anywhere below the header.
+pub fn Sheet.add_blank_rows(edit self, edit rng: Rng) {
+  for _ in 0..rng.between(1, 4) {
+    cells = List.filled_by(rng.between(1, 8), _ => @typed(any_of(blanks, edit rng), edit rng))
+    @rows.insert(rng.between(1, @rows.size), cells)
+  }
+}
+
 // A cell has quotes if it needs them, and sometimes if it doesn't.
 pub fn Sheet.typed(self, text: Str, edit rng: Rng) -> Text {
   needs_quotes = text.has(@separator) or text.has('\n') or text.has('"')
