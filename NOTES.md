@@ -75,10 +75,9 @@
 - An amount is at most 1,000,000 zł and a time at most 10,000 minutes, which keeps any real crate's
   totals far from overflowing. If one ever did, the program would stop without printing a plan.
 - An unknown model, part or JSON field is refused, and so is a repeated or empty id. Names have to
-  match the old module's exactly. A crate's extra columns are ignored, and so are empty rows below
-  its header.
-- A cell counts as empty under an empty heading, and a heading counts as empty, if it has only white
-  space. That includes no-break and zero-width spaces, and line breaks.
+  match the old module's exactly.
+- In telling whether a row, a heading or a cell under an empty heading is empty, white space includes
+  no-break and zero-width spaces, and line breaks. Above the header, a line has to be wholly empty.
 - A second `id`, `model` or `broken` column is refused whatever its capitals, or the white space
   around its heading. The one that's needed still has to be in small letters.
 - An extra column's heading is checked for swallowed rows like any of its cells. A cell has several

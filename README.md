@@ -81,7 +81,9 @@ the next run.
 
 ## The files
 **The crate** is UTF-8 CSV, with commas or semicolons, and the columns `id`, `model` and `broken`.
-Join broken parts with `+`, as in `board+camera`, and leave the cell empty if the phone works.
+Join broken parts with `+`, as in `board+camera`, and leave the cell empty if the phone works. Below
+the header, a row with nothing but white space in its cells is ignored, however many it has. Any
+other row needs an id, and as many cells as the header.
 
 Extra columns are ignored, but a crate is refused if one seems to hold more than a note. "Line N" in
 the message is where the row starts, counting every line from 1.

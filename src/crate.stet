@@ -52,7 +52,8 @@ const padding = ascii_set(" \t")
 
 fn unpadded(cell: Str) -> Str { cell.trim_chars(padding) }
 
-fn rows_of(text: Str, workshop: Workshop) -> List<Row> {
+// The rows that have something in them, each with the line on which it starts.
+fn rows_of(text: Str, workshop: Workshop) -> List<(Size, Row)> {
   separator = csv.guess_separator(text)
   var reader = csv.reader(text, separator)
   header: List<Text> = if reader.next() { copy reader.row } else { [] }
@@ -60,16 +61,16 @@ fn rows_of(text: Str, workshop: Workshop) -> List<Row> {
   columns = Columns.find(header) else refuse_missing_column(text, separator)
   refuse_swallowed_rows(reader, columns, separator, workshop)
 
-  var rows = List<Row>()
+  var rows = List<(Size, Row)>()
   while reader.next() {
+    if reader.row.all(cell => cell.is_blank()) { continue }
     if reader.row.size != header.size {
       fail csv.ParseError { line: reader.line, kind: :wrong_cell_count }
     }
 
-    if reader.row.all(cell => cell.is_empty()) { continue }
     refuse_unheaded_cells(reader.row, header, reader.line)
     refuse_swallowed_rows(reader, columns, separator, workshop)
-    rows.push(columns.row_of(reader.row))
+    rows.push((reader.line, columns.row_of(reader.row)))
   }
 
   rows
@@ -131,9 +132,12 @@ pub fn Crate.read(text: Str, take workshop: Workshop) -> Crate {
   }
 
   var phones = List<Phone>(), ids = Set<Text>()
-  for row in rows {
+  for (line, row) in rows {
     id = appearance(row.id)
-    if id.is_empty() { fail Mistake { message: "a phone has no id" } }
+    if id.is_empty() {
+      fail Mistake { message: "a phone has no id, on line {line}" }
+    }
+
     if ids.has(id) { fail Mistake { message: "{row.id} is listed twice" } }
     ids.add(id)
     phones.push(phone_of(row, workshop))

@@ -17,7 +17,7 @@ test "a spreadsheet's blank rows are skipped, but not a row that only lacks its 
   text = "id;model;broken;uwagi\r\na;Mini;;\r\n;;;\r\nb;Mini;screen;\r\n;;;\r\n"
   expect Crate.read(text, workshop_with()).phones.map(phone => phone.id) == ["a", "b"]
   expect Crate.read(text + each(";Mini;;", ";;screen;", ";;;rysa"), workshop_with()) fails Mistake {
-    message: "a phone has no id",
+    message: "a phone has no id, on line 6",
   }
 }
 
@@ -28,7 +28,7 @@ test "two extra columns may have the same heading" {
 
 test "a mistake names its phone" {
   expect crate_of(["a,Mini,", "a,Maxi,"]) fails Mistake { message: "a is listed twice" }
-  expect crate_of([",Mini,"]) fails Mistake { message: "a phone has no id" }
+  expect crate_of([",Mini,"]) fails Mistake { message: "a phone has no id, on line 2" }
   expect crate_of(["a,Midi,"]) fails Mistake { message: "a: the workshop file has no model Midi" }
   expect crate_of(["a,Mini,scren"]) fails Mistake { message: "a: Mini has no scren" }
 }
@@ -38,7 +38,7 @@ test "a no-break space doesn't hide a repeated or empty id" {
     message: "a\u{a0} is listed twice",
   }
 
-  expect crate_of(["\u{a0},Mini,"]) fails Mistake { message: "a phone has no id" }
+  expect crate_of(["\u{a0},Mini,"]) fails Mistake { message: "a phone has no id, on line 2" }
 }
 
 test "two phones can't have ids that look alike, and none can have an id that can't be seen" {
@@ -49,7 +49,7 @@ test "two phones can't have ids that look alike, and none can have an id that ca
 
   expect crate_of(["ż 1,Mini,", "{id},Mini,"]) fails Mistake { .. }
   expect crate_of(["\"{margin}{unseen}{gap}\",Mini,"]) fails Mistake {
-    message: "a phone has no id",
+    message: "a phone has no id, on line 2",
   }
 
   expect crate_of(["z 1,Mini,", "Ż 1,Mini,", "ż1,Mini,", "{id},Mini,"]).phones.size == 4
