@@ -1095,3 +1095,49 @@ test "a row that has something in it but no id is refused, by its line" {
   text = "id,model,broken,uwagi\nA,Orzel X,,\"rysa\nna boku\"\n,,,\n,Orzel X,board,\n"
   expect run_on_file(text) == 2 and refused("a phone has no id, on line 5")
 }
+
+test "punctuation in a note or its heading doesn't get the crate refused" {
+  files = [
+    (
+      "one.csv",
+      "id;model;broken;uwagi (rysy, wgniecenia, zalanie, blokada, inne)\nA;Orzel X;;rysy, zalanie\n",
+    ),
+    (
+      "two.csv",
+      "id;model;broken;uwagi\nB;Sokol 8;port;\"rysy, wgniecenia\nbez pudełka, bez kabla\nzalany, suszony\"\n",
+    ),
+    (
+      "three.csv",
+      "id,model,broken,uwagi\nC,Wrobel 3,board+screen+port,\"rysy; wgniecenia\nbez pudełka; bez kabla\nzalany; suszony\"\n",
+    ),
+  ]
+
+  for (name, text) in files { Fs.files[name] = copy text.bytes }
+  expect output_of("one.csv two.csv three.csv") == """
+    BUY
+      1 x Sokol 8 port at 24.50 zł
+
+    REPAIR AND SELL
+      B (Sokol 8), 55 min, 520.00 zł
+        remove the broken port
+        fit a new Sokol 8 port
+
+    SELL AS IS
+      A (Orzel X), 1150.00 zł
+
+    SHELVE
+      C (Wrobel 3)
+
+    PROFIT             Old plan  Chosen plan
+      Phones sold             1            2
+      Phones stripped         0            0
+      Bench minutes           0           55
+      Sales (zł)        1150.00      1670.00
+      Spares (zł)          0.00        24.50
+      Labor (zł)           0.00        68.75
+      Profit (zł)       1150.00      1576.75
+
+    The chosen plan earns 426.75 zł more.
+
+    """
+}
