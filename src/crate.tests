@@ -186,9 +186,11 @@ test "wherever two stray quotes join rows, the crate is refused, so no phone van
   column = sheet.add_column("notatki", ["", "rysa"], edit rng)
   first = rng.below(sheet.rows.size - 1)
   last = rng.between(first + 1, sheet.rows.size - 1)
-  for edit cells in sheet.rows[first..=last] {
-    for edit cell in cells {
-      cell = cell.replace("\"", "").replace("\r", "").replace("\n", " ")
+
+  // These rows have no quotes but the stray ones, nor anything that would need them.
+  for special in ["\"", "\r", "\n", "{Char(sheet.separator)}"] {
+    for edit cells in sheet.rows[first..=last] {
+      for edit cell in cells { cell = cell.replace(special, " ") }
     }
   }
 
@@ -254,14 +256,33 @@ test "a row with any one cell filled in is never taken for an empty one" {
   expect sheet.read() fails Mistake(e) and e.message.starts_with(complaint)
 }
 
+test "of two separators that fit the header, the first is the file's" {
+  separators = [",", ";", "\t", "|"]
+  at = each(0..3)
+  (first, later) = (separators[at], separators[each(at + 1..4)])
+  header = "id,model,broken,x".replace(",", later) + ",id,model,broken".replace(",", first)
+  row = "b,Midi,,x".replace(",", later) + ",a,Mini,".replace(",", first)
+  expect Crate.read("{header}\n{row}", workshop_with()).phones.map(phone => phone.id) == ["a"]
+}
+
+test "if none fits, the message says what's wrong with the header" {
+  (text, message) = each(
+    ("", "id: there's no column with this name, on line 1"),
+    ("id;model\na;Mini", "broken: there's no column with this name, on line 1"),
+    ("ID,model,broken", "id: there's no column with this name (no field matches 'ID'), on line 1"),
+    ("id;id;model\na;b;Mini", "two columns are named id"),
+    ("id,model,\"broken\na,Mini,", "a quote isn't closed, on line 1"),
+  )
+  expect Crate.read(text, workshop_with()) fails Mistake(e) and e.message == message
+}
+
 test "a crate's file has a header, even with no phones" {
   expect csv_of([]) == "id,model,broken\n"
   expect csv_of(crate_of(["a,Mini,", "\"b,\"\"1\"\"\",Maxi,screen + board"]).phones)
     == "id,model,broken\na,Mini,\n\"b,\"\"1\"\"\",Maxi,screen+board\n"
 }
 
-// Each of these means something to a reader of CSV, to its guess of the separator or to a
-// spreadsheet.
+// Each of these means something to a reader of CSV, to the checks of a crate or to a spreadsheet.
 const awkward: List<Text> = [
   ",",
   ";",
@@ -283,6 +304,7 @@ const awkward: List<Text> = [
   "a;b\n",
   "a|b|c|d\n",
   "id;model;broken\n",
+  "\nb,Maxi,\n",
 ]
 
 test "every id that can be read is read back unchanged from the file that's written" {
@@ -293,9 +315,7 @@ test "every id that can be read is read back unchanged from the file that's writ
     "Mini,screen+board,\"{pieces.join("").replace("\"", "\"\"")}\"\n"
   })
 
-  // Ordinary rows come first here, so that the separator isn't in doubt.
-  ordinary = List.filled_by(20, at => "Mini,,q{at}\n")
-  crate = Crate.read("model,broken,id\n" + (ordinary + rows).join(""), workshop_with())
-  phones = crate.phones[ordinary.size..]
+  phones = Crate.read("model,broken,id\n" + rows.join(""), workshop_with()).phones
+  expect phones.size == rows.size
   expect Crate.read(csv_of(phones), workshop_with()).phones == phones
 }

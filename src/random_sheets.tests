@@ -53,11 +53,21 @@ pub fn any_of(choices: [Text], edit rng: Rng) -> Text {
 
 pub const blanks: List<Text> = ["", " ", "  ", "\t", "\u{a0}", "\u{3000}", "\u{200b}", " \n"]
 
-const headings: List<Text> = ["uwagi", "board", "broken 2", "Models", "stan\nobudowy"]
+const separators: List<csv.Separator> = [',', ';', '\t', '|']
 
-const notes: List<Text> = [
-  "", " ", "rysa", "board", "Mini", "6\"", "rysa\nna boku", "z\r\nMaxi\r\n",
+const punctuated: List<Text> = [
+  "a, b, c, d, e, f, g, h",
+  "a; b; c; d; e; f; g; h",
+  "a\tb\tc\td\te\tf\tg\th",
+  "a|b|c|d|e|f|g|h",
+  "a, b\nc, d\ne, f",
+  "a; b\nc; d\ne; f",
+  "a|b\tc\nd|e\tf\ng|h\ti",
+  "x,id,model;broken|Mini\tx",
 ]
+
+const headings: List<Text> = ["uwagi", "board", "broken 2", "Models", "stan\nobudowy"]
+const notes: List<Text> = ["", " ", "rysa", "board", "Mini", "6\"", "rysa\nna boku", "z\r\nMaxi\r\n"]
 
 pub fn random_sheet(edit rng: Rng) -> Sheet {
   workshop = workshop_with()
@@ -76,12 +86,12 @@ pub fn random_sheet(edit rng: Rng) -> Sheet {
   var sheet = Sheet {
     phones,
     rows: rows.map(row => order.map(at => row[at])),
-    separator: if rng.chance(0.5) { ',' } else { ';' },
+    separator: separators[rng.below(separators.size)],
     ending: any_of(["\n", "\r\n"], edit rng),
   }
 
   for _ in 0..rng.below(3) {
-    _ = sheet.add_column(any_of(headings, edit rng), notes, edit rng)
+    _ = sheet.add_column(any_of(headings + punctuated, edit rng), notes + punctuated, edit rng)
   }
 
   sheet
