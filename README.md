@@ -80,7 +80,9 @@ way, and hide that cost.
 the next run.
 
 ## The files
-**The crate** is UTF-8 CSV, with commas or semicolons, and the columns `id`, `model` and `broken`.
+**The crate** is UTF-8 CSV, with the columns `id`, `model` and `broken`. Its separator is the first of
+comma, semicolon, tab and `|` with which its header has all three.
+
 Join broken parts with `+`, as in `board+camera`, and leave the cell empty if the phone works. Below
 the header, a row with nothing but white space in its cells is ignored, however many it has. Any
 other row needs an id, and as many cells as the header.

@@ -52,9 +52,24 @@ const padding = ascii_set(" \t")
 
 fn unpadded(cell: Str) -> Str { cell.trim_chars(padding) }
 
+const separators: List<csv.Separator> = [',', ';', '\t', '|']
+
+// If none fits, the file will be refused, and the guess only decides what's said of its header.
+fn separator_of(text: Str) -> csv.Separator {
+  separators.first_where(separator => fits_header(separator, text)) else csv.guess_separator(text)
+}
+
+fn fits_header(separator: csv.Separator, text: Str) -> Bool {
+  var reader = csv.reader(text, separator)
+
+  // With the wrong separator, a quoted heading seems to have a misplaced quote.
+  has_header = reader.next() catch csv.ParseError(_) { false }
+  has_header and Columns.find(reader.row) is not none
+}
+
 // The rows that have something in them, each with the line on which it starts.
 fn rows_of(text: Str, workshop: Workshop) -> List<(Size, Row)> {
-  separator = csv.guess_separator(text)
+  separator = separator_of(text)
   var reader = csv.reader(text, separator)
   header: List<Text> = if reader.next() { copy reader.row } else { [] }
   refuse_second_columns(header)

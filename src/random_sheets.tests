@@ -67,7 +67,10 @@ const punctuated: List<Text> = [
 ]
 
 const headings: List<Text> = ["uwagi", "board", "broken 2", "Models", "stan\nobudowy"]
-const notes: List<Text> = ["", " ", "rysa", "board", "Mini", "6\"", "rysa\nna boku", "z\r\nMaxi\r\n"]
+
+const notes: List<Text> = [
+  "", " ", "rysa", "board", "Mini", "6\"", "rysa\nna boku", "z\r\nMaxi\r\n",
+]
 
 pub fn random_sheet(edit rng: Rng) -> Sheet {
   workshop = workshop_with()
