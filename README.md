@@ -37,6 +37,8 @@ three trials came within 0.7% of a search twenty times as long. Larger crates ga
 The plan isn't always the best possible. The same files and rounds give the same one, as long as the
 old module gives the same answer. The stand-in does, but Python that loops over a set of names may not.
 
+Only `--keep` may be given more than once. Any other option that's repeated is refused.
+
 It exits with 1 if the old module fails, 2 for a mistake in a file or an option, 3 if the output
 couldn't be written, and 101 if one of its own checks fails.
 

@@ -121,7 +121,7 @@ fn save_and_print(path: Path, rest: Str, text: Str) -> u8 {
 }
 
 fn main() -> u8 {
-  options = cli.read<Options>("donors") catch e { return cli.report(e) }
+  options = cli.read<Options>("donors", reject_repeats: true) catch e { return cli.report(e) }
   if options.rest is some(file) {
     refuse_existing(file.path()) catch e { return complain_of_rest(e) }
   }

@@ -1145,13 +1145,13 @@ test "punctuation in a note or its heading doesn't get the crate refused" {
 test "a second limit doesn't replace the first" {
   write_crate("crate.csv", ["A,Orzel X,board", "B,Orzel X,camera"])
   expect run("crate.csv --minutes 10 --minutes 1000 --rounds 100000") == 2
-  expect Stdout.out == "" and Log.lines[0] == "donors: --minutes was given twice"
+  expect Stdout.out == "" and Log.lines[0] == "donors: --minutes was given twice (see --help)"
 }
 
 test "no option but --keep may be given twice, even with the same value" {
   write_crate("crate.csv", one_to_carry)
   option = each("--minutes", "--cash", "--rounds", "--rest")
   expect run("{option} 10 crate.csv {option}{each(" ", "=")}{each("10", "20")}") == 2
-  expect Stdout.out == "" and Log.lines[0] == "donors: {option} was given twice"
+  expect Stdout.out == "" and Log.lines[0] == "donors: {option} was given twice (see --help)"
   expect not Fs.files.has("10") and not Fs.files.has("20")
 }
