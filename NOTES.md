@@ -1,12 +1,7 @@
 # Notes
 
 ## Open questions
-- **Should `--keep` bind the old plan too?** Its ticket doesn't say, and in none of its cases does the
-  old module name a kept phone as a donor. But it can, and then no plan that spares the phone may be
-  able to earn as much, so rules 4 and 10 couldn't both hold. For now it binds both plans, as the
-  limits do. So `--keep` can change the old plan's column, and the chosen plan may earn less than the
-  old one does *without* `--keep`. To leave that column alone, the owner would have to give up rule 4
-  for such runs, or have them refused.
+None.
 
 ## Rules that must always hold
 1. No part is used twice, and no more spares are bought than the supplier has.
@@ -25,6 +20,9 @@
 9. The file for what's left never replaces one that exists, and a run that fails leaves no new file.
 10. The bench instructions never take a part from a kept phone, however short the search. All of the
     other rules hold with kept phones.
+11. Extra columns, the choice of separator and rows that look empty never change the plan for the
+    same phones. An extra column can only get a crate refused, for the reasons that README.md gives.
+12. The file for what's left reads back as the same phones.
 
 ## Other rules
 - The stand-in, legacy/refurb.py, is the old module for this project. Both file formats stay.
@@ -78,6 +76,7 @@
   match the old module's exactly.
 - In telling whether a row, a heading or a cell under an empty heading is empty, white space includes
   no-break and zero-width spaces, and line breaks. Above the header, a line has to be wholly empty.
+- A message about a misplaced quote gives the line of that quote, which may be after its row's first.
 - A second `id`, `model` or `broken` column is refused whatever its capitals, or the white space
   around its heading. The one that's needed still has to be in small letters.
 - An extra column's heading is checked for swallowed rows like any of its cells. A cell has several
