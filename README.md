@@ -89,8 +89,8 @@ Join broken parts with `+`, as in `board+camera`, and leave the cell empty if th
 the header, a row with nothing but white space in its cells is ignored, however many it has. Any
 other row needs an id, and as many cells as the header.
 
-Extra columns are ignored, but a crate is refused if one seems to hold more than a note. The message
-gives the line on which the row starts, counting every line from 1.
+Extra columns are ignored, but a crate is refused if one seems to hold more than a note. A row is
+named by the line on which it starts, counting every line from 1.
 - A filled cell under an empty heading is refused, and so is a second `id`, `model` or `broken`
   column, whatever its capitals. **A fault that's typed under any other heading isn't noticed,** even
   if that heading names a part, so the phone may be sold with it.
@@ -158,8 +158,8 @@ rules. If a plan ever failed one, the program would stop without printing instru
 - *Input:* reading the crates and the limits, reading the workshop's rate, times, spares and
   destroyed parts, and calling Python. Thousands of generated crate files, with each separator and
   with notes and blank rows, are read as just their phones. With a second column, a filled cell under
-  an empty heading or a pair of stray quotes added, they're refused. A script gets the same plan for
-  100,000 phones with and without notes and blank rows.
+  an empty heading or two stray quotes in an extra column, they're refused. A script gets the same
+  plan for 100,000 phones with and without notes and blank rows.
 - *How good the search is.* It earns as much as trying every plan on 1,000 generated crates of up to
   seven phones, on 1,100 under limits, and on 500 with kept phones. On 1,000 more, with and without
   limits and kept phones, even a very short search shelves no working phone, and keeps no repair or
