@@ -1,9 +1,8 @@
 # Notes
 
-## Open questions
-None.
-
 ## Rules that must always hold
+They hold with any limits and kept phones, and however short the search.
+
 1. No part is used twice, and no more spares are bought than the supplier has.
 2. A part only goes into a model that it fits.
 3. A phone that's listed for sale has every required part working.
@@ -14,85 +13,71 @@ None.
 6. A second try keeps rules 1 to 3, and changes no old repair that's already finished: that one
    still gets the same parts from the same places.
 7. Neither plan exceeds a limit on bench minutes or on cash for spares, both as the table counts
-   them. Reaching one exactly is allowed. All of the other rules hold under limits.
+   them. Reaching one exactly is allowed.
 8. What's carried forward is exactly what's left: no sold phone, no taken or destroyed part shown as
-   working, and no working part lost.
+   working, and no working part lost. Its file reads back as the same phones.
 9. The file for what's left never replaces one that exists, and a run that fails leaves no new file.
-10. The bench instructions never take a part from a kept phone, however short the search. All of the
-    other rules hold with kept phones.
+10. Neither plan takes a part from a kept phone.
 11. Extra columns, the choice of separator and rows that look empty never change the plan for the
     same phones. An extra column can only get a crate refused, for the reasons that README.md gives.
-12. The file for what's left reads back as the same phones.
 
 ## Other rules
-- The stand-in, legacy/refurb.py, is the old module for this project. Both file formats stay.
-- The "cheapest handset" is the one that would sell for least.
-- Profit is sales, less spares and labor. It leaves out the crate's price and tax, and gives no value
-  to shelved phones or to what's left of a donor.
+These are the ones that neither SPEC.md nor README.md gives.
+
+### What a plan earns
 - A phone is sold, stripped or shelved, and never two of those. A working phone may be stripped if
   that pays. Otherwise it's sold with no labor.
-- However short the search, the chosen plan wouldn't earn more without any one of its repairs, or
-  without one of its donors and the repairs that use it. A working donor that this frees counts as sold.
+- Profit is sales, less spares and labor. It leaves out the crate's price and tax, and gives no value
+  to shelved phones or to what's left of a donor. Labor is rounded once for a whole plan, to the
+  nearest grosz, and a half goes up.
 - A repair replaces each part that it destroys, and each that's destroyed in replacing those. Its
   labor is opening, removing and fitting each replaced part, and closing.
 - A donor's labor is opening it once, and removing each part that's used. It loses only what those
   parts' own `destroys` list. Loss doesn't chain there, since a destroyed part stays in the donor.
-- Labor is rounded once for a whole plan, to the nearest grosz, and a half goes up.
-- The old plan's repairs are first made in its own order. So if two of them want the same part, or
-  parts that destroy each other, the first gets it.
-- On that first try, parts are found from the outside in, as the workshop file lists them for the
-  phone that's repaired. Each comes from the donor that's named for it, or else is the cheapest spare
-  in stock. So if a repair asks one donor for two parts, and either destroys the other, the outer
-  part gets the donor. The inner one is bought, or else the repair is dropped.
-- Of two spares at the same price, the old plan buys the one that's listed first.
-- A dropped repair costs nothing, and leaves its donors and spares free for later ones. An old repair
-  is also dropped if an earlier one has already sold or stripped its phone.
-- After the last old repair, each dropped one gets a second try, once, in the old module's order. A
-  phone that's been sold or stripped by then gets none.
-- A second try finds its parts one at a time, from the outside in. Each comes from the first of these
-  that can give it: the donor that's named for that part, an open donor in the crate's order, or the
-  cheapest spare in stock.
-- A donor is open if it gives a part to a finished repair, or has given one earlier in the same
-  attempt. No other phone is opened, unless the old module named it for that part.
-- If a part can't be had, the attempt is undone, and leaves no donor open and no spare bought. It's
-  made once more from the inside out. If that fails too, it's undone and the repair stays dropped.
-- A second try that succeeds is kept even if it loses money, and is costed like any other repair.
-- Dropped repairs are listed after the profit. A phone that a second try finishes isn't listed, even
-  if the old module asked for its repair twice.
-- Under limits, each of the old plan's attempts finds its parts as if there were none. If it finds
-  them all, but the plan so far would then exceed a limit, it's undone like one that lacks a part.
-- An old repair that stays dropped, and had any attempt undone for a limit, is listed only under
-  `LEFT OUT OF THE OLD PLAN, FOR LACK OF TIME OR CASH`, which comes last. If the old module asked
-  for a phone twice, each request is judged by its own attempts.
+- However short the search, the chosen plan wouldn't earn more without any one of its repairs, or
+  without one of its donors and the repairs that use it. A working donor that this frees counts as sold.
+
+### The old plan
+- The "cheapest handset" is the one that would sell for least.
+- **Tries.** Each of the old module's repairs gets a first try, in its order, so the first to want a
+  part gets it. Then each dropped one gets a second try, in the same order. A first try is one attempt,
+  from the outside in. A second try is one from the outside in and, if that fails, one from the inside
+  out. A phone that's already sold or stripped gets no attempt. A finished repair stays, even at a loss.
+- **Parts.** An attempt finds its parts one at a time, as if there were no limits. Each comes from the
+  first of these that can give it, so of two parts that clash in a donor, the earlier gets that donor:
+  1. the donor that's named for that part, unless it's kept, which the old module isn't told;
+  2. on a second try, the first open donor in the crate's order, which is one that gives a part to a
+     finished repair, or has given one earlier in this attempt;
+  3. the cheapest spare in stock, or the first listed of two at the same price.
+- **Failing.** An attempt is undone if a part can't be had, or if it finds them all but the plan so
+  far would then exceed a limit. It then costs nothing, opens no donor and buys no spare.
+- **Listing.** A repair that stays dropped is listed after the profit. If any of its attempts was
+  undone for a limit, that's in the last list, for lack of time or cash, and otherwise it's for lack of
+  a part. Two requests for one phone are each judged by their own attempts, but a phone that a second
+  try finishes isn't listed at all.
+
+### Input
 - A limit is written in plain digits, with no sign, exponent or separator. An amount's dot needs a
-  digit on both sides, and at most two after it, so `1.500` is refused. Minutes have no upper bound.
-- A kept phone gives no part in the old plan either. The old module isn't told of it, and if it names
-  it as a donor, that's like naming one that can't give the part. A repair that stays dropped for
-  that is listed for lack of a part.
-- The old plan is kept unless another earns strictly more.
-- An amount is at most 1,000,000 zł and a time at most 10,000 minutes, which keeps any real crate's
-  totals far from overflowing. If one ever did, the program would stop without printing a plan.
-- An unknown model, part or JSON field is refused, and so is a repeated or empty id. Names have to
-  match the old module's exactly.
+  digit on both sides, and `1.500` is refused for its third decimal. Minutes have no upper bound.
+- In the workshop, an amount is at most 1,000,000 zł and a time at most 10,000 minutes, which keeps any
+  real crate's totals far from overflowing. If one ever did, the program would stop without a plan.
+- An unknown model, part or JSON field is refused. Names have to match the old module's exactly.
+- Two ids are the same if they differ only in invisible characters, in which control character they
+  have, in the space around them, in the kind or width of a gap, or in how an accent is encoded. `p1`
+  and `P1` are two phones, and so are a Latin and a Cyrillic `P1`. That goes for repeated ids and for
+  `--keep`, which doesn't split its value at commas, and reports the first id that names no phone.
 - In telling whether a row, a heading or a cell under an empty heading is empty, white space includes
   no-break and zero-width spaces, and line breaks. Above the header, a line has to be wholly empty.
-- A message about a misplaced quote gives the line of that quote, which may be after its row's first.
-- A second `id`, `model` or `broken` column is refused whatever its capitals, or the white space
-  around its heading. The one that's needed still has to be in small letters.
+- The headings `id`, `model` and `broken` have to be in small letters. A second such column is refused
+  whatever the white space around its heading.
 - An extra column's heading is checked for swallowed rows like any of its cells. A cell has several
   lines if it holds a line break, even as its last character.
-- Two ids count as the same if they look alike, as when they differ only in invisible characters,
-  in the kind or width of a gap, or in how an accent is encoded. `p1` and `P1` are two phones.
-- Several crate files are one crate, in the order given. An id can't repeat across them either.
-- `--keep` finds its phone by that same test of ids, and doesn't split its value at commas. If several
-  ids name no phone, the first is reported.
-- A kept phone may be repaired and sold, sold as it is, or shelved. Only its line under `SHELVE` says
-  that it's kept. The file for what's left doesn't, so it has to be named again on the next run.
-- What's left is the chosen plan's shelved phones and donors, in the crate's order. A donor with no
-  working part is scrap, and isn't listed. A shelved phone is listed even if nothing in it works.
-- The file for what's left has commas and LF line endings. Its ids are written just as they were
-  read, so one that starts with `=` isn't marked as text for a spreadsheet.
-- That file is saved before the plan is printed, and removed again if printing fails. A run that's
-  killed while it prints leaves the whole file behind.
-- A carried phone is an ordinary broken phone, and opening it is paid for again. Spare stock comes
-  from the workshop file each time.
+- A message about a misplaced quote gives the line of that quote, which may be after its row's first.
+
+### What's left
+- A shelved phone is carried even if nothing in it works. Next time, a carried phone is an ordinary
+  one, and opening it is paid for again.
+- The file has commas and LF line endings. Its ids are written just as they were read, so one that
+  starts with `=` isn't marked as text for a spreadsheet.
+- It's saved before the plan is printed, and removed again if printing fails. A run that's killed
+  while it prints leaves the whole file behind.
