@@ -1,62 +1,101 @@
 // These run main on a fake disk, with the real Python unless a test sets its answer.
+import shlex
 import system { FakeDisk, FakeEnv, FakeLog, FakeStdout }
 import ./legacy { OldRepair }
 
-const example_workshop: [u8] = embed "../examples/workshop.json"
+const example_workshop: Str = embed "../examples/workshop.json"
+const example_crate: Str = embed "../examples/crate.csv"
+
+fn disk_with_workshop() -> FakeDisk {
+  var disk = FakeDisk.new()
+  disk.files["workshop.json"] = copy example_workshop.bytes
+  disk
+}
 
 with Env = FakeEnv.new(),
-  Fs, Disk, FileInfo, FileControl = FakeDisk.new(),
+  Fs, Disk, FileInfo, FileControl = disk_with_workshop(),
   Log = FakeLog.new(),
   Stdout, Console = FakeStdout.new()
 
-fn run_on(rows: Str, workshop: [u8] = example_workshop, rounds: Size? = none) -> u8 {
-  Fs.files["workshop.json"] = copy workshop
-  Fs.files["crate.csv"] = concat(["id,model,broken\n", rows])
-  Env.arguments = ["workshop.json", "crate.csv"]
-  if rounds is some(count) { Env.arguments.push("--rounds={count}") }
-  main()
+fn write_file(name: Str, text: Str) { Fs.files[name] = copy text.bytes }
+
+fn write_crate(name: Str, rows: [Text]) { write_file(name, "id,model,broken\n" + rows.join("\n")) }
+
+// What one run of the program did.
+data Run { exit_code: u8, printed: Text, logged: List<Text>, new_files: List<Text> }
+
+// Runs a command line, split as a shell would, with workshop.json before it.
+fn run(line: Str) -> Run {
+  Env.arguments = shlex.split("workshop.json {line}") else panic("its quotes are closed")
+  Stdout.out = []
+  Log.lines = []
+  old_files = Fs.files.keys()
+  Run {
+    exit_code: main(),
+    printed: Stdout.out.utf8_lossy(),
+    logged: Log.lines,
+    new_files: Fs.files.keys().filter(name => not old_files.has(name)),
+  }
 }
 
-fn complained(message: Str) -> Bool { Stdout.out == "" and Log.lines == ["donors: {message}"] }
+// Expects the run to have succeeded, and returns what it printed.
+fn Run.plan(self) -> Text {
+  expect @exit_code == 0
+  @printed
+}
+
+// Expects the run to have failed with this code, printing nothing and leaving no new file, and
+// returns its one message.
+fn Run.complaint(self, exit_code: u8) -> Text {
+  expect @exit_code == exit_code and @printed == "" and @new_files.is_empty()
+  expect @logged.size == 1 and @logged[0].starts_with("donors: ")
+  @logged[0].trim_prefix("donors: ")
+}
 
 test "the cheapest handset is saved when a dearer one makes a better donor" {
-  expect run_on("a,Wrobel 3,battery\nb,Wrobel 4,board+camera\nc,Wrobel 4,screen") == 0
-  text = Stdout.out.utf8_lossy()
-  expect text.starts_with("STRIP\n  b (Wrobel 4), 22 min\n")
+  write_crate("crate.csv", ["a,Wrobel 3,battery", "b,Wrobel 4,board+camera", "c,Wrobel 4,screen"])
+  plan = run("crate.csv").plan()
+  expect plan.starts_with("STRIP\n  b (Wrobel 4), 22 min\n")
 
   // The old plan strips a and sells c, in 65 minutes. The chosen one sells both, in 86.
-  expect text.contains("Profit (zł)        178.75       332.50")
+  expect plan.contains("Profit (zł)        178.75       332.50")
 }
 
 test "a short search doesn't leave a working phone on the shelf" {
-  expect run_on("a,Wrobel 4,\nb,Sokol 8 Plus,\nc,Sokol 8 Plus,port", rounds: 1) == 0
-  expect Stdout.out.contains("SELL AS IS\n  a (Wrobel 4), 260.00 zł\n")
+  write_crate("crate.csv", ["a,Wrobel 4,", "b,Sokol 8 Plus,", "c,Sokol 8 Plus,port"])
+  expect run("crate.csv --rounds=1").plan().contains("SELL AS IS\n  a (Wrobel 4), 260.00 zł\n")
 }
 
 test "a short search doesn't strip a working phone to repair one that sells for no more" {
-  rows = "a,Sokol 8,back\nb,Wrobel 4,board\nc,Orzel X,screen+battery\n"
-    + "d,Sokol 8 Plus,back+screen+port\ne,Sokol 8,screen+board\nf,Wrobel 4,"
-  expect run_on(rows, rounds: 1) == 0
-  expect Stdout.out.contains("SELL AS IS\n  f (Wrobel 4), 260.00 zł\n")
+  write_crate("crate.csv", [
+    "a,Sokol 8,back",
+    "b,Wrobel 4,board",
+    "c,Orzel X,screen+battery",
+    "d,Sokol 8 Plus,back+screen+port",
+    "e,Sokol 8,screen+board",
+    "f,Wrobel 4,",
+  ])
+  expect run("crate.csv --rounds=1").plan().contains("SELL AS IS\n  f (Wrobel 4), 260.00 zł\n")
 }
 
 test "a mistake names its file" {
-  expect run_on("a,Wrobel 3,coil") == 2 and complained("crate.csv: a: Wrobel 3 has no coil")
+  write_crate("crate.csv", ["a,Wrobel 3,coil"])
+  expect run("crate.csv").complaint(2) == "crate.csv: a: Wrobel 3 has no coil"
 }
 
 test "a workshop file that isn't JSON is refused" {
-  expect run_on("", workshop: "rate=75") == 2
-    and Log.lines[0].starts_with("donors: workshop.json: ")
+  write_file("workshop.json", "rate=75")
+  write_crate("crate.csv", [])
+  expect run("crate.csv").complaint(2).starts_with("workshop.json: ")
 }
 
 test "a missing file is reported" {
-  Env.arguments = ["nowhere", "crate.csv"]
-  expect main() == 2 and complained("nowhere: no such file or folder")
+  Fs.files = Map()
+  expect run("crate.csv").complaint(2) == "workshop.json: no such file or folder"
 }
 
 test "a negative number of rounds is refused" {
-  Env.arguments = ["--rounds=-1", "workshop.json", "crate.csv"]
-  expect main() == 2 and Log.lines[0].contains("--rounds")
+  expect run("--rounds=-1 crate.csv").complaint(2).contains("--rounds")
 }
 
 test "nothing is planned if the old module raises an exception" {
@@ -64,38 +103,29 @@ test "nothing is planned if the old module raises an exception" {
   var catalog = Legacy.catalog()
   catalog["Dodo"] = catalog["Wrobel 3"]
   Legacy.catalog.answer_next(catalog)
-  expect run_on("a,Dodo,", example_workshop.replace("Wrobel 3", "Dodo")) == 1
-  expect complained("the old module failed: KeyError: 'Dodo'")
+  write_file("workshop.json", example_workshop.replace("Wrobel 3", "Dodo"))
+  write_crate("crate.csv", ["a,Dodo,"])
+  expect run("crate.csv").complaint(1) == "the old module failed: KeyError: 'Dodo'"
 }
 
 test "nothing is planned if the old module invents a phone" {
   Legacy.choose_donors.answer_next([OldRepair { id: "x", donors: Map() }])
-  expect run_on("") == 1 and complained("the old module's plan uses x, which isn't in the crate")
+  write_crate("crate.csv", [])
+  expect run("crate.csv").complaint(1) == "the old module's plan uses x, which isn't in the crate"
 }
 
 test "instructions that couldn't be written aren't a success" {
+  write_crate("crate.csv", ["a,Wrobel 3,"])
   Stdout.lost = true
-  expect run_on("a,Wrobel 3,") == 3 and Log.lines[0].starts_with("donors: the output is incomplete")
-}
-
-// Runs a command line, with the example workshop before it.
-fn run(line: Str) -> u8 {
-  Fs.files["workshop.json"] = copy example_workshop
-  Env.arguments = ["workshop.json"]
-  for word in line.words() { Env.arguments.push(word) }
-  main()
-}
-
-fn write_crate(name: Str, rows: [Text]) {
-  Fs.files[name] = concat(["id,model,broken\n", rows.join("\n")])
+  expect run("crate.csv").complaint(3).starts_with("the output is incomplete")
 }
 
 test "several files are one crate, in the order given, each with its own header and separator" {
   write_crate("b.csv", ["z,Wrobel 3,", "x,Wrobel 4,"])
   write_crate("empty.csv", [])
-  Fs.files["a.csv"] = concat(["broken;note;model;id\r\n;rysa, z tyłu;Sokol 8;y\r\n"])
-  expect run("b.csv empty.csv a.csv --rounds 0") == 0
-  expect Stdout.out.starts_with(
+  write_file("a.csv", "broken;note;model;id\r\n;rysa, z tyłu;Sokol 8;y\r\n")
+  plan = run("b.csv empty.csv a.csv --rounds 0").plan()
+  expect plan.starts_with(
     "SELL AS IS\n  z (Wrobel 3), 180.00 zł\n  x (Wrobel 4), 260.00 zł\n  y (Sokol 8), 520.00 zł\n\n"
   )
 }
@@ -105,49 +135,47 @@ test "an id that repeats across files is named with both, even if it only looks 
   write_crate("a.csv", ["p 1,Wrobel 3,"])
   write_crate("b.csv", ["P 1,Wrobel 3,"])
   write_crate("c.csv", ["{id},Sokol 8,port"])
-  expect run("a.csv b.csv c.csv") == 2 and complained("c.csv: {id} is already listed in a.csv")
+  expect run("a.csv b.csv c.csv").complaint(2) == "c.csv: {id} is already listed in a.csv"
 }
 
 test "a file can't be given twice" {
   write_crate("a.csv", ["p,Wrobel 3,"])
-  expect run("a.csv a.csv") == 2 and complained("a.csv: p is already listed in a.csv")
+  expect run("a.csv a.csv").complaint(2) == "a.csv: p is already listed in a.csv"
 }
 
 test "a mistake in a later file names that file" {
   write_crate("a.csv", ["p,Wrobel 3,"])
   write_crate("b.csv", ["q,Wrobel 3,", "q,Wrobel 3,"])
-  expect run("a.csv b.csv") == 2 and complained("b.csv: q is listed twice")
+  expect run("a.csv b.csv").complaint(2) == "b.csv: q is listed twice"
 }
 
-test "at least one crate file is needed" {
-  expect run("") == 2 and Stdout.out == "" and Log.lines[0].contains("CRATE")
-}
+test "at least one crate file is needed" { expect run("").complaint(2).contains("CRATE") }
 
 const one_to_carry: List<Text> = ["a,Wrobel 3,", "b,Sokol 8,board+back"]
 const carried = "id,model,broken\nb,Sokol 8,back+board\n"
 
 test "saving what's left changes nothing that's printed" {
   write_crate("crate.csv", one_to_carry)
-  expect run("crate.csv --rounds 100") == 0
-  printed = Stdout.out.utf8_lossy()
-  expect run("crate.csv --rounds 100 --rest rest.csv") == 0
-  expect Stdout.out.utf8_lossy() == printed + printed and Fs.files["rest.csv"] == carried.bytes
+  plan = run("crate.csv --rounds 100").plan()
+  expect run("crate.csv --rounds 100 --rest rest.csv").plan() == plan
+  expect Fs.files["rest.csv"] == carried.bytes
 }
 
 test "an existing file is refused before any planning, even if it's the crate" {
   write_crate("crate.csv", one_to_carry)
-  Fs.files["rest.csv"] = []
+  write_file("rest.csv", "")
   name = each("rest.csv", "crate.csv")
   before = copy Fs.files[name]
-  expect run("crate.csv --rest {name}") == 2 and complained("{name}: it already exists")
+  expect run("crate.csv --rest {name}").complaint(2) == "{name}: it already exists"
   expect Fs.files[name] == before
   expect Legacy.choose_donors never called
 }
 
 test "a file that appears during the search is kept too, even if it holds the same" {
-  Fs.files["rest.csv"] = copy carried.bytes
+  write_file("rest.csv", carried)
   expect save_and_print("rest.csv", carried, "the plan") == 2
-  expect complained("rest.csv: it already exists") and Fs.files["rest.csv"] == carried.bytes
+  expect Stdout.out == "" and Log.lines == ["donors: rest.csv: it already exists"]
+  expect Fs.files["rest.csv"] == carried.bytes
 }
 
 test "a file that can't be written is named, and no plan is printed" {
@@ -155,28 +183,25 @@ test "a file that can't be written is named, and no plan is printed" {
   Fs.denied = ["denied.csv"]
   Fs.free_bytes = 0
   name = each("denied.csv", "nowhere/rest.csv", "no_room.csv")
-  expect run("crate.csv --rounds 0 --rest {name}") == 3
-  expect Stdout.out == "" and Log.lines[0].starts_with("donors: {name}: ")
-  expect Fs.files.keys() == ["crate.csv", "workshop.json"]
+  expect run("crate.csv --rounds 0 --rest {name}").complaint(3).starts_with("{name}: ")
 }
 
 test "a run that fails leaves no new file, whether in reading or in printing" {
   (row, exit_code) = each(("a,Wrobel 3,coil", u8(2)), ("a,Wrobel 3,board", u8(3)))
   write_crate("crate.csv", [row])
   Stdout.lost = true
-  expect run("crate.csv --rounds 0 --rest rest.csv") == exit_code
-  expect Fs.files.keys() == ["crate.csv", "workshop.json"]
+  failed = run("crate.csv --rounds 0 --rest rest.csv")
+  expect failed.exit_code == exit_code and failed.new_files.is_empty()
 }
 
 test "whichever step of saving fails, there's a plan and its file, or neither" {
   write_crate("crate.csv", one_to_carry)
   Fs.failing_changes = [each(0..10)]
-  exit_code = run("crate.csv --rounds 0 --rest rest.csv")
-  if exit_code == 0 {
-    expect Stdout.out.starts_with("SELL AS IS") and Fs.files["rest.csv"] == carried.bytes
+  ran = run("crate.csv --rounds 0 --rest rest.csv")
+  if ran.exit_code == 0 {
+    expect ran.printed.starts_with("SELL AS IS") and Fs.files["rest.csv"] == carried.bytes
   } else {
-    expect exit_code == 3 and Stdout.out == "" and Log.lines[0].starts_with("donors: rest.csv: ")
-    expect Fs.files.keys() == ["crate.csv", "workshop.json"]
+    expect ran.complaint(3).starts_with("rest.csv: ")
   }
 }
 
@@ -193,25 +218,21 @@ test "a limit that isn't valid is refused, by its option's name" {
     ("--cash", "1000000.01"),
     ("--cash", ""),
   )
-  expect run("crate.csv --rest rest.csv {option}{each(" ", "=")}{value}") == 2
-  expect Stdout.out == "" and Log.lines[0].contains(option) and not Fs.files.has("rest.csv")
+  refused = run("crate.csv --rest rest.csv {option}{each(" ", "=")}{value}")
+  expect refused.complaint(2).contains(option)
 }
 
 test "the limits that are given come just before the table, minutes first" {
   write_crate("crate.csv", ["a,Sokol 8,port"])
-  expect run("crate.csv --cash 50 --minutes 100000000000000000000 --rounds 100") == 0
-  expect Stdout.out.contains(
+  plan = run("crate.csv --cash 50 --minutes 100000000000000000000 --rounds 100").plan()
+  expect plan.contains(
     "port\n\nLIMITS\n  55 of 100000000000000000000 bench minutes\n  24.50 of 50.00 zł for spares\n\nPROFIT"
   )
 }
 
-fn output_for(rows: [Text]) -> Text {
-  expect run_on(rows.join("\n"), rounds: 100_000) == 0
-  Stdout.out.utf8_lossy()
-}
-
 test "a second try takes a donor's battery, which the first lost by taking the coil above it" {
-  expect output_for(["A,Orzel X,back", "B,Orzel X,battery+coil"]) == """
+  write_crate("crate.csv", ["A,Orzel X,back", "B,Orzel X,battery+coil"])
+  expect run("crate.csv --rounds 100000").plan() == """
     BUY
       1 x Orzel X back at 79.00 zł
 
@@ -238,7 +259,8 @@ test "a second try takes a donor's battery, which the first lost by taking the c
 }
 
 test "a second try takes a part from the donor that it opened for another" {
-  expect output_for(["A,Orzel X,coil", "B,Orzel X,board", "C,Orzel X,screen+coil+port"]) == """
+  write_crate("crate.csv", ["A,Orzel X,coil", "B,Orzel X,board", "C,Orzel X,screen+coil+port"])
+  expect run("crate.csv --rounds 100000").plan() == """
     BUY
       1 x Orzel X back at 79.00 zł
       1 x Orzel X coil at 45.00 zł
@@ -272,11 +294,12 @@ test "a second try takes a part from the donor that it opened for another" {
 }
 
 test "a second try takes an unnamed part from an open donor, before any spare" {
-  expect output_for([
+  write_crate("crate.csv", [
     "A,Orzel X Pro,screen",
     "B,Orzel X Pro,screen+battery+port",
     "C,Orzel X,battery",
-  ]) == """
+  ])
+  expect run("crate.csv --rounds 100000").plan() == """
     STRIP
       C (Orzel X), 35 min
         take the screen for A
@@ -304,7 +327,8 @@ test "a second try takes an unnamed part from an open donor, before any spare" {
 }
 
 test "a second try that loses money is still part of the old plan" {
-  expect output_for(["A,Orzel X,back", "B,Orzel X,screen+battery+port+board"]) == """
+  write_crate("crate.csv", ["A,Orzel X,back", "B,Orzel X,screen+battery+port+board"])
+  expect run("crate.csv --rounds 100000").plan() == """
     BUY
       1 x Orzel X back at 79.00 zł
 
@@ -331,82 +355,91 @@ test "a second try that loses money is still part of the old plan" {
 }
 
 test "a repair that fails from both directions stays left out" {
-  expect output_for(["A,Orzel X,board", "B,Orzel X Pro,screen", "C,Orzel X Pro,coil+battery+port"])
-    == """
-      STRIP
-        A (Orzel X), 35 min
-          take the screen for B
+  write_crate("crate.csv", [
+    "A,Orzel X,board",
+    "B,Orzel X Pro,screen",
+    "C,Orzel X Pro,coil+battery+port",
+  ])
+  expect run("crate.csv --rounds 100000").plan() == """
+    STRIP
+      A (Orzel X), 35 min
+        take the screen for B
 
-      REPAIR AND SELL
-        B (Orzel X Pro), 75 min, 1499.99 zł
-          remove the broken screen
-          fit the screen from A
+    REPAIR AND SELL
+      B (Orzel X Pro), 75 min, 1499.99 zł
+        remove the broken screen
+        fit the screen from A
 
-      SHELVE
-        C (Orzel X Pro)
+    SHELVE
+      C (Orzel X Pro)
 
-      PROFIT             Old plan  Chosen plan
-        Phones sold             1            1
-        Phones stripped         1            1
-        Bench minutes         110          110
-        Sales (zł)        1499.99      1499.99
-        Spares (zł)          0.00         0.00
-        Labor (zł)         137.50       137.50
-        Profit (zł)       1362.49      1362.49
+    PROFIT             Old plan  Chosen plan
+      Phones sold             1            1
+      Phones stripped         1            1
+      Bench minutes         110          110
+      Sales (zł)        1499.99      1499.99
+      Spares (zł)          0.00         0.00
+      Labor (zł)         137.50       137.50
+      Profit (zł)       1362.49      1362.49
 
-      The search found nothing better, so the old plan is kept.
+    The search found nothing better, so the old plan is kept.
 
-      LEFT OUT OF THE OLD PLAN, FOR LACK OF A PART
-        C
+    LEFT OUT OF THE OLD PLAN, FOR LACK OF A PART
+      C
 
-      """
+    """
 }
 
 test "when the old plan is kept, the instructions include its second tries" {
-  expect output_for(["A,Orzel X Pro,port", "B,Orzel X Pro,screen+coil+port", "C,Orzel X,coil"])
-    == """
-      BUY
-        1 x Orzel X Pro back at 99.00 zł
+  write_crate("crate.csv", [
+    "A,Orzel X Pro,port",
+    "B,Orzel X Pro,screen+coil+port",
+    "C,Orzel X,coil",
+  ])
+  expect run("crate.csv --rounds 100000").plan() == """
+    BUY
+      1 x Orzel X Pro back at 99.00 zł
 
-      STRIP
-        A (Orzel X Pro), 45 min
-          take the screen for B
-          take the coil for B, at the cost of the back
-        C (Orzel X), 35 min
-          take the port for B, at the cost of the screen
+    STRIP
+      A (Orzel X Pro), 45 min
+        take the screen for B
+        take the coil for B, at the cost of the back
+      C (Orzel X), 35 min
+        take the port for B, at the cost of the screen
 
-      REPAIR AND SELL
-        B (Orzel X Pro), 175 min, 1499.99 zł
-          remove the back, which won't survive
-          remove the broken screen
-          remove the broken coil
-          remove the broken port
-          fit the port from C
-          fit the coil from A
-          fit the screen from A
-          fit a new Orzel X Pro back
+    REPAIR AND SELL
+      B (Orzel X Pro), 175 min, 1499.99 zł
+        remove the back, which won't survive
+        remove the broken screen
+        remove the broken coil
+        remove the broken port
+        fit the port from C
+        fit the coil from A
+        fit the screen from A
+        fit a new Orzel X Pro back
 
-      PROFIT             Old plan  Chosen plan
-        Phones sold             1            1
-        Phones stripped         2            2
-        Bench minutes         255          255
-        Sales (zł)        1499.99      1499.99
-        Spares (zł)         99.00        99.00
-        Labor (zł)         318.75       318.75
-        Profit (zł)       1082.24      1082.24
+    PROFIT             Old plan  Chosen plan
+      Phones sold             1            1
+      Phones stripped         2            2
+      Bench minutes         255          255
+      Sales (zł)        1499.99      1499.99
+      Spares (zł)         99.00        99.00
+      Labor (zł)         318.75       318.75
+      Profit (zł)       1082.24      1082.24
 
-      The search found nothing better, so the old plan is kept.
+    The search found nothing better, so the old plan is kept.
 
-      """
+    """
 }
 
 test "second tries go in the old module's order, and one that fails leaves no donor open" {
-  expect output_for([
+  write_crate("crate.csv", [
     "A,Orzel X,board",
     "B,Orzel X Pro,screen+port",
     "C,Orzel X,camera",
     "D,Orzel X,screen+port+board",
-  ]) == """
+  ])
+  expect run("crate.csv --rounds 100000").plan() == """
     BUY
       1 x Orzel X screen at 690.00 zł
 
@@ -446,13 +479,14 @@ test "second tries go in the old module's order, and one that fails leaves no do
 }
 
 test "a second try uses the donors of a finished repair, and opens one that's named" {
-  expect output_for([
+  write_crate("crate.csv", [
     "A,Orzel X Pro,board",
     "B,Orzel X Pro,back+coil",
     "C,Orzel X,back+board",
     "D,Orzel X Pro,back+battery+camera",
     "E,Orzel X Pro,coil+camera",
-  ]) == """
+  ])
+  expect run("crate.csv --rounds 100000").plan() == """
     BUY
       1 x Orzel X Pro back at 99.00 zł
 
@@ -489,18 +523,9 @@ test "a second try uses the donors of a finished repair, and opens one that's na
     """
 }
 
-const example_crate: [u8] = embed "../examples/crate.csv"
-
-// Returns what this run prints.
-fn output_of(line: Str) -> Text {
-  start = Stdout.out.size
-  expect run("{line} --rounds 100000") == 0
-  Stdout.out[start..].utf8_lossy()
-}
-
 test "with less time, four cheap repairs beat one dear one" {
-  Fs.files["crate.csv"] = copy example_crate
-  expect output_of("crate.csv --minutes 200") == """
+  write_file("crate.csv", example_crate)
+  expect run("crate.csv --minutes 200 --rounds 100000").plan() == """
     BUY
       1 x Wrobel 4 battery at 39.00 zł
       1 x Sokol 8 Plus back at 35.00 zł
@@ -556,8 +581,8 @@ test "with less time, four cheap repairs beat one dear one" {
 }
 
 test "with less cash, parts come from donors" {
-  Fs.files["crate.csv"] = copy example_crate
-  expect output_of("crate.csv --cash 89.5") == """
+  write_file("crate.csv", example_crate)
+  expect run("crate.csv --cash 89.5 --rounds 100000").plan() == """
     BUY
       1 x Sokol 8 battery at 65.00 zł
       1 x Sokol 8 port at 24.50 zł
@@ -613,8 +638,8 @@ test "with less cash, parts come from donors" {
 }
 
 test "with no time and no cash, only a working phone is sold" {
-  Fs.files["crate.csv"] = copy example_crate
-  expect output_of("crate.csv --minutes 0 --cash 0") == """
+  write_file("crate.csv", example_crate)
+  expect run("crate.csv --minutes 0 --cash 0 --rounds 100000").plan() == """
     SELL AS IS
       P04 (Wrobel 3), 180.00 zł
 
@@ -660,7 +685,7 @@ test "under both limits, each dropped repair is in one list" {
     "P6,Orzel X Pro,battery",
     "P7,Orzel X,screen+port",
   ])
-  expect output_of("crate.csv --minutes 360 --cash 100") == """
+  expect run("crate.csv --minutes 360 --cash 100 --rounds 100000").plan() == """
     BUY
       1 x Orzel X Pro back at 99.00 zł
 
@@ -723,9 +748,8 @@ test "what's left of one week is planned with the next week's crate" {
     "C,Sokol 8,port",
     "D,Wrobel 3,",
   ])
-  Fs.files["new.csv"] =
-    concat(["model;id;broken;note\nOrzel X;E;screen;cracked\nOrzel X Pro;F;battery;\n"])
-  expect output_of("crate.csv --minutes 150 --rest rest.csv") == """
+  write_file("new.csv", "model;id;broken;note\nOrzel X;E;screen;cracked\nOrzel X Pro;F;battery;\n")
+  expect run("crate.csv --minutes 150 --rest rest.csv --rounds 100000").plan() == """
     BUY
       1 x Orzel X screen at 690.00 zł
 
@@ -762,12 +786,11 @@ test "what's left of one week is planned with the next week's crate" {
 
     """
 
-  expect run("new.csv --rest rest.csv") == 2
-    and Log.lines == ["donors: rest.csv: it already exists"]
+  expect run("new.csv --rest rest.csv").complaint(2) == "rest.csv: it already exists"
   expect Fs.files["rest.csv"]
     == "id,model,broken\nA,Orzel X,screen+camera+port+board\nC,Sokol 8,port\n".bytes
 
-  expect output_of("rest.csv new.csv") == """
+  expect run("rest.csv new.csv --rounds 100000").plan() == """
     BUY
       1 x Sokol 8 port at 24.50 zł
       1 x Orzel X Pro back at 99.00 zł
@@ -806,14 +829,12 @@ test "what's left of one week is planned with the next week's crate" {
 
     """
 
-  printed = copy Stdout.out
-  expect run("rest.csv crate.csv") == 2 and Stdout.out == printed
-  expect Log.lines[1] == "donors: crate.csv: A is already listed in rest.csv"
+  expect run("rest.csv crate.csv").complaint(2) == "crate.csv: A is already listed in rest.csv"
 }
 
 test "a kept phone is shelved whole, and is carried to a week in which it may be stripped" {
   write_crate("crate.csv", ["A,Orzel X Pro,coil", "B,Orzel X Pro,port"])
-  expect output_of("crate.csv --keep B --rest rest.csv") == """
+  expect run("crate.csv --keep B --rest rest.csv --rounds 100000").plan() == """
     BUY
       1 x Orzel X Pro back at 99.00 zł
       1 x Orzel X coil at 45.00 zł
@@ -844,7 +865,7 @@ test "a kept phone is shelved whole, and is carried to a week in which it may be
   expect Fs.files["rest.csv"] == "id,model,broken\nB,Orzel X Pro,port\n".bytes
 
   write_crate("next.csv", ["C,Orzel X Pro,coil"])
-  expect output_of("rest.csv next.csv") == """
+  expect run("rest.csv next.csv --rounds 100000").plan() == """
     BUY
       1 x Orzel X Pro back at 99.00 zł
 
@@ -875,7 +896,7 @@ test "a kept phone is shelved whole, and is carried to a week in which it may be
 
 test "a kept phone that works is sold like any other" {
   write_crate("crate.csv", ["A,Sokol 8 Plus,port", "B,Sokol 8 Plus,board", "C,Sokol 8,"])
-  expect output_of("crate.csv --keep C") == """
+  expect run("crate.csv --keep C --rounds 100000").plan() == """
     BUY
       1 x Sokol 8 port at 24.50 zł
 
@@ -906,7 +927,7 @@ test "a kept phone that works is sold like any other" {
 
 test "a kept phone is repaired like any other" {
   write_crate("crate.csv", ["A,Sokol 8,port", "B,Sokol 8 Plus,port+board"])
-  expect output_of("crate.csv --keep A") == """
+  expect run("crate.csv --keep A --rounds 100000").plan() == """
     BUY
       1 x Sokol 8 port at 24.50 zł
 
@@ -933,16 +954,10 @@ test "a kept phone is repaired like any other" {
 }
 
 test "phones are kept in any of the files, by how their ids look, and under limits" {
-  Fs.files["workshop.json"] = copy example_workshop
   write_crate("one.csv", ["A,Sokol 8,back", "\"B,2\",Sokol 8,screen", "C,Orzel X Pro,screen"])
   write_crate("two.csv", ["D 4,Sokol 8,port", "E,Orzel X Pro,camera+port"])
-  Env.arguments = [
-    "workshop.json", "one.csv", "two.csv", "--keep", "B,2", "--keep", "D  4", "--keep", "B,2",
-    "--minutes", "200", "--cash", "150.00", "--rounds", "100000",
-  ]
-
-  expect main() == 0
-  expect Stdout.out.utf8_lossy() == """
+  keeps = "--keep B,2 --keep 'D  4' --keep B,2"
+  expect run("one.csv two.csv {keeps} --minutes 200 --cash 150.00 --rounds 100000").plan() == """
     BUY
       1 x Sokol 8 back at 29.00 zł
 
@@ -985,22 +1000,21 @@ test "phones are kept in any of the files, by how their ids look, and under limi
 
 test "an id that names no phone is refused before any planning" {
   write_crate("crate.csv", ["P1,Orzel X Pro,coil", "P2,Orzel X Pro,port"])
-  expect run("crate.csv --keep P1 --keep p2 --rounds 100000{each("", " --rest rest.csv")}") == 2
-  expect complained(`there's no phone "p2" to keep`) and not Fs.files.has("rest.csv")
+  refused = run("crate.csv --keep P1 --keep p2 --rounds 100000{each("", " --rest rest.csv")}")
+  expect refused.complaint(2) == `there's no phone "p2" to keep`
   expect Legacy.choose_donors never called
 }
 
 test "each --keep takes one id, so a file may follow it" {
   write_crate("crate.csv", ["-ż,Sokol 8,board", "b,Sokol 8,board"])
-  expect run("--keep=-ż --keep b crate.csv --rounds 0") == 0
-  expect Stdout.out.starts_with("SHELVE\n  -ż (Sokol 8), keep whole\n  b (Sokol 8), keep whole\n\n")
+  plan = run("--keep=-ż --keep b crate.csv --rounds 0").plan()
+  expect plan.starts_with("SHELVE\n  -ż (Sokol 8), keep whole\n  b (Sokol 8), keep whole\n\n")
 }
 
 test "the old plan's only donor is spared if it's kept, however short the search" {
   // Only A has a port for B, once the spare that fits is out of reach.
   write_crate("crate.csv", ["A,Wrobel 3,board", "B,Wrobel 4,port"])
-  expect run("crate.csv --keep A --cash 0 --rounds {each(0, 1, 2_000)}") == 0
-  expect Stdout.out.utf8_lossy() == """
+  expect run("crate.csv --keep A --cash 0 --rounds {each(0, 1, 2_000)}").plan() == """
     SHELVE
       A (Wrobel 3), keep whole
       B (Wrobel 4)
@@ -1025,33 +1039,25 @@ test "the old plan's only donor is spared if it's kept, however short the search
     """
 }
 
-// Runs on a crate's whole file, with a file to save.
-fn run_on_file(text: Str) -> u8 {
-  Fs.files["crate.csv"] = copy text.bytes
-  run("crate.csv --rest rest.csv --rounds 100000")
-}
-
-fn refused(message: Str) -> Bool {
-  complained("crate.csv: {message}") and not Fs.files.has("rest.csv")
-}
-
 test "a fault under an empty heading is refused, by its line" {
   (rows, line) =
     each(("A,Orzel X,coil,board\n", 2), ("B,Sokol 8,port, \nA,Orzel X,coil,board\n", 3))
-  expect run_on_file("id,model,broken,\n{rows}") == 2
-  expect refused("a cell is filled in under an empty heading, on line {line}")
+  write_file("crate.csv", "id,model,broken,\n{rows}")
+  expect run("crate.csv --rest rest.csv").complaint(2)
+    == "crate.csv: a cell is filled in under an empty heading, on line {line}"
 }
 
 test "a second broken column is refused, though it has a capital" {
-  expect run_on_file("id,model,broken,Broken\nA,Orzel X,,board\n") == 2
-  expect refused("two columns are named broken")
+  write_file("crate.csv", "id,model,broken,Broken\nA,Orzel X,,board\n")
+  expect run("crate.csv --rest rest.csv").complaint(2) == "crate.csv: two columns are named broken"
 }
 
 test "two stray quotes that swallow rows are refused, by the line of the first" {
   (above, line) = each(("", 2), ("D,Sokol 8,,\"rysa\nna boku\"\n", 4))
   rows = "A,Orzel X,board,\"rysa\nB,Orzel X,camera,\nC,Orzel X Pro,,ekran 6.1\"\n"
-  expect run_on_file("id,model,broken,uwagi\n{above}{rows}") == 2
-  expect refused("a cell of several lines seems to hold a phone's row, on line {line}")
+  write_file("crate.csv", "id,model,broken,uwagi\n{above}{rows}")
+  expect run("crate.csv --rest rest.csv").complaint(2)
+    == "crate.csv: a cell of several lines seems to hold a phone's row, on line {line}"
 }
 
 test "a note may name a model, unless a separator sets it apart in one of several lines" {
@@ -1064,8 +1070,9 @@ test "a note may name a model, unless a separator sets it apart in one of severa
     B;Sokol 8;;board;"dawca; Sokol 8"
 
     """
-  expect run_on_file(text) == 0
-  expect Stdout.out.starts_with(
+  write_file("crate.csv", text)
+  plan = run("crate.csv --rest rest.csv --rounds 100000").plan()
+  expect plan.starts_with(
     "SELL AS IS\n  A (Orzel X Pro), 1499.99 zł\n  B (Sokol 8), 520.00 zł\n\nPROFIT"
   )
 }
@@ -1076,24 +1083,26 @@ test "a row that looks empty doesn't get the crate refused" {
     "id,model,broken\nA,Orzel X,\n \n",
     "id;model;broken;uwagi\nA;Orzel X;;\n;;\n",
   )
-  expect run_on_file(text) == 0
-  expect Stdout.out.starts_with("SELL AS IS\n  A (Orzel X), 1150.00 zł\n\nPROFIT")
+  write_file("crate.csv", text)
+  plan = run("crate.csv --rest rest.csv --rounds 100000").plan()
+  expect plan.starts_with("SELL AS IS\n  A (Orzel X), 1150.00 zł\n\nPROFIT")
 }
 
-test "nor do several of any length change the plan" {
+test "several rows that look empty, of any length, don't change the plan" {
   write_crate("plain.csv", ["A,Orzel X,board", "B,Orzel X,camera"])
   text = "id;model;broken;uwagi;\r\nA;Orzel X;board;;\r\n; ;\r\n \r\n;;;;;; ;\r\n"
     + "B;Orzel X;camera;; \r\n; ;;;\r\n;;\r\n"
-  Fs.files["crate.csv"] = copy text.bytes
-  plan = output_of("crate.csv")
-  expect plan == output_of("plain.csv")
+  write_file("crate.csv", text)
+  plan = run("crate.csv --rounds 100000").plan()
+  expect plan == run("plain.csv --rounds 100000").plan()
   expect plan.starts_with("STRIP\n  A (Orzel X), 25 min\n    take the camera for B\n")
   expect plan.contains("Profit (zł)       1050.00      1050.00\n")
 }
 
 test "a row that has something in it but no id is refused, by its line" {
   text = "id,model,broken,uwagi\nA,Orzel X,,\"rysa\nna boku\"\n,,,\n,Orzel X,board,\n"
-  expect run_on_file(text) == 2 and refused("a phone has no id, on line 5")
+  write_file("crate.csv", text)
+  expect run("crate.csv --rest rest.csv").complaint(2) == "crate.csv: a phone has no id, on line 5"
 }
 
 test "punctuation in a note or its heading doesn't get the crate refused" {
@@ -1112,8 +1121,8 @@ test "punctuation in a note or its heading doesn't get the crate refused" {
     ),
   ]
 
-  for (name, text) in files { Fs.files[name] = copy text.bytes }
-  expect output_of("one.csv two.csv three.csv") == """
+  for (name, text) in files { write_file(name, text) }
+  expect run("one.csv two.csv three.csv --rounds 100000").plan() == """
     BUY
       1 x Sokol 8 port at 24.50 zł
 
@@ -1142,16 +1151,9 @@ test "punctuation in a note or its heading doesn't get the crate refused" {
     """
 }
 
-test "a second limit doesn't replace the first" {
-  write_crate("crate.csv", ["A,Orzel X,board", "B,Orzel X,camera"])
-  expect run("crate.csv --minutes 10 --minutes 1000 --rounds 100000") == 2
-  expect Stdout.out == "" and Log.lines[0] == "donors: --minutes was given twice (see --help)"
-}
-
 test "no option but --keep may be given twice, even with the same value" {
   write_crate("crate.csv", one_to_carry)
   option = each("--minutes", "--cash", "--rounds", "--rest")
-  expect run("{option} 10 crate.csv {option}{each(" ", "=")}{each("10", "20")}") == 2
-  expect Stdout.out == "" and Log.lines[0] == "donors: {option} was given twice (see --help)"
-  expect not Fs.files.has("10") and not Fs.files.has("20")
+  expect run("{option} 10 crate.csv {option}{each(" ", "=")}{each("10", "20")}").complaint(2)
+    == "{option} was given twice (see --help)"
 }
