@@ -1,4 +1,5 @@
-// These run main on a fake disk, with the real Python unless a test sets its answer.
+// These run main on a fake disk, with the real Python unless a test sets its answer. The tests
+// that compare a whole printed plan are in whole_plans/, and use the helpers here.
 import shlex
 import system { FakeDisk, FakeEnv, FakeLog, FakeStdout }
 import ./legacy { OldRepair }
@@ -53,6 +54,8 @@ pub fn Run.complaint(self, exit_code: u8) -> Text {
   @logged[0].trim_prefix("donors: ")
 }
 
+// ---- Planning ----
+
 test "the cheapest handset is saved when a dearer one makes a better donor" {
   write_crate("crate.csv", ["a,Wrobel 3,battery", "b,Wrobel 4,board+camera", "c,Wrobel 4,screen"])
   plan = run("crate.csv").plan()
@@ -79,25 +82,13 @@ test "a short search doesn't strip a working phone to repair one that sells for 
   expect run("crate.csv --rounds=1").plan().contains("SELL AS IS\n  f (Wrobel 4), 260.00 zł\n")
 }
 
-test "a mistake names its file" {
-  write_crate("crate.csv", ["a,Wrobel 3,coil"])
-  expect run("crate.csv").complaint(2) == "crate.csv: a: Wrobel 3 has no coil"
+test "instructions that couldn't be written aren't a success" {
+  write_crate("crate.csv", ["a,Wrobel 3,"])
+  Stdout.lost = true
+  expect run("crate.csv").complaint(3).starts_with("the output is incomplete")
 }
 
-test "a workshop file that isn't JSON is refused" {
-  write_file("workshop.json", "rate=75")
-  write_crate("crate.csv", [])
-  expect run("crate.csv").complaint(2).starts_with("workshop.json: ")
-}
-
-test "a missing file is reported" {
-  Fs.files = Map()
-  expect run("crate.csv").complaint(2) == "workshop.json: no such file or folder"
-}
-
-test "a negative number of rounds is refused" {
-  expect run("--rounds=-1 crate.csv").complaint(2).contains("--rounds")
-}
+// ---- The old module ----
 
 test "nothing is planned if the old module raises an exception" {
   // The real choose_donors has no price for a model that's only in this catalog.
@@ -115,11 +106,144 @@ test "nothing is planned if the old module invents a phone" {
   expect run("crate.csv").complaint(1) == "the old module's plan uses x, which isn't in the crate"
 }
 
-test "instructions that couldn't be written aren't a success" {
-  write_crate("crate.csv", ["a,Wrobel 3,"])
-  Stdout.lost = true
-  expect run("crate.csv").complaint(3).starts_with("the output is incomplete")
+// ---- Options ----
+
+test "at least one crate file is needed" { expect run("").complaint(2).contains("CRATE") }
+
+test "no option but --keep may be given twice, even with the same value" {
+  write_crate("crate.csv", ["a,Wrobel 3,", "b,Sokol 8,board+back"])
+  option = each("--minutes", "--cash", "--rounds", "--rest")
+  expect run("{option} 10 crate.csv {option}{each(" ", "=")}{each("10", "20")}").complaint(2)
+    == "{option} was given twice (see --help)"
 }
+
+test "a negative number of rounds is refused" {
+  expect run("--rounds=-1 crate.csv").complaint(2).contains("--rounds")
+}
+
+test "a limit that isn't valid is refused, by its option's name" {
+  write_crate("crate.csv", ["a,Wrobel 3,", "b,Sokol 8,board+back"])
+  (option, value) = each(
+    ("--minutes", "-1"),
+    ("--minutes", "1.5"),
+    ("--minutes", "week"),
+    ("--minutes", ""),
+    ("--cash", "-1"),
+    ("--cash", "1,50"),
+    ("--cash", "1.500"),
+    ("--cash", "1000000.01"),
+    ("--cash", ""),
+  )
+  refused = run("crate.csv --rest rest.csv {option}{each(" ", "=")}{value}")
+  expect refused.complaint(2).contains(option)
+}
+
+test "the limits that are given come just before the table, minutes first" {
+  write_crate("crate.csv", ["a,Sokol 8,port"])
+  plan = run("crate.csv --cash 50 --minutes 100000000000000000000 --rounds 100").plan()
+  expect plan.contains(
+    "port\n\nLIMITS\n  55 of 100000000000000000000 bench minutes\n  24.50 of 50.00 zł for spares\n\nPROFIT"
+  )
+}
+
+test "each --keep takes one id, so a file may follow it" {
+  write_crate("crate.csv", ["-ż,Sokol 8,board", "b,Sokol 8,board"])
+  plan = run("--keep=-ż --keep b crate.csv --rounds 0").plan()
+  expect plan.starts_with("SHELVE\n  -ż (Sokol 8), keep whole\n  b (Sokol 8), keep whole\n\n")
+}
+
+test "an id that names no phone is refused before any planning" {
+  write_crate("crate.csv", ["P1,Orzel X Pro,coil", "P2,Orzel X Pro,port"])
+  refused = run("crate.csv --keep P1 --keep p2 --rounds 100000{each("", " --rest rest.csv")}")
+  expect refused.complaint(2) == `there's no phone "p2" to keep`
+  expect Legacy.choose_donors never called
+}
+
+// ---- Reading a file ----
+
+test "a missing file is reported" {
+  Fs.files = Map()
+  expect run("crate.csv").complaint(2) == "workshop.json: no such file or folder"
+}
+
+test "a workshop file that isn't JSON is refused" {
+  write_file("workshop.json", "rate=75")
+  write_crate("crate.csv", [])
+  expect run("crate.csv").complaint(2).starts_with("workshop.json: ")
+}
+
+test "a mistake names its file" {
+  write_crate("crate.csv", ["a,Wrobel 3,coil"])
+  expect run("crate.csv").complaint(2) == "crate.csv: a: Wrobel 3 has no coil"
+}
+
+test "a row that looks empty doesn't get the crate refused" {
+  text = each(
+    "id;model;broken\nA;Orzel X;\n; ;\n",
+    "id,model,broken\nA,Orzel X,\n \n",
+    "id;model;broken;uwagi\nA;Orzel X;;\n;;\n",
+  )
+  write_file("crate.csv", text)
+  plan = run("crate.csv --rest rest.csv --rounds 100000").plan()
+  expect plan.starts_with("SELL AS IS\n  A (Orzel X), 1150.00 zł\n\nPROFIT")
+}
+
+test "several rows that look empty, of any length, don't change the plan" {
+  write_crate("plain.csv", ["A,Orzel X,board", "B,Orzel X,camera"])
+  text = "id;model;broken;uwagi;\r\nA;Orzel X;board;;\r\n; ;\r\n \r\n;;;;;; ;\r\n"
+    + "B;Orzel X;camera;; \r\n; ;;;\r\n;;\r\n"
+  write_file("crate.csv", text)
+  plan = run("crate.csv --rounds 100000").plan()
+  expect plan == run("plain.csv --rounds 100000").plan()
+  expect plan.starts_with("STRIP\n  A (Orzel X), 25 min\n    take the camera for B\n")
+  expect plan.contains("Profit (zł)       1050.00      1050.00\n")
+}
+
+test "a row that has something in it but no id is refused, by its line" {
+  text = "id,model,broken,uwagi\nA,Orzel X,,\"rysa\nna boku\"\n,,,\n,Orzel X,board,\n"
+  write_file("crate.csv", text)
+  expect run("crate.csv --rest rest.csv").complaint(2) == "crate.csv: a phone has no id, on line 5"
+}
+
+test "a fault under an empty heading is refused, by its line" {
+  (rows, line) =
+    each(("A,Orzel X,coil,board\n", 2), ("B,Sokol 8,port, \nA,Orzel X,coil,board\n", 3))
+  write_file("crate.csv", "id,model,broken,\n{rows}")
+  expect run("crate.csv --rest rest.csv").complaint(2)
+    == "crate.csv: a cell is filled in under an empty heading, on line {line}"
+}
+
+test "a second broken column is refused, though it has a capital" {
+  write_file("crate.csv", "id,model,broken,Broken\nA,Orzel X,,board\n")
+  expect run("crate.csv --rest rest.csv").complaint(2) == "crate.csv: two columns are named broken"
+}
+
+test "two stray quotes that swallow rows are refused, by the line of the first" {
+  (above, line) = each(("", 2), ("D,Sokol 8,,\"rysa\nna boku\"\n", 4))
+  rows = "A,Orzel X,board,\"rysa\nB,Orzel X,camera,\nC,Orzel X Pro,,ekran 6.1\"\n"
+  write_file("crate.csv", "id,model,broken,uwagi\n{above}{rows}")
+  expect run("crate.csv --rest rest.csv").complaint(2)
+    == "crate.csv: a cell of several lines seems to hold a phone's row, on line {line}"
+}
+
+test "a note may name a model, unless a separator sets it apart in one of several lines" {
+  text = """
+    id;model;broken;wymienione;uwagi
+    A;Orzel X Pro;;screen;"ekran z modelu
+    Orzel X
+    Orzel X, Orzel X Pro
+    z Orzel X; sprawdzony"
+    B;Sokol 8;;board;"dawca; Sokol 8"
+
+    """
+  write_file("crate.csv", text)
+  plan = run("crate.csv --rest rest.csv --rounds 100000").plan()
+  expect plan.starts_with(
+    "SELL AS IS\n  A (Orzel X Pro), 1499.99 zł\n  B (Sokol 8), 520.00 zł\n\nPROFIT"
+  )
+}
+
+// ---- Several crate files ----
 
 test "several files are one crate, in the order given, each with its own header and separator" {
   write_crate("b.csv", ["z,Wrobel 3,", "x,Wrobel 4,"])
@@ -129,6 +253,12 @@ test "several files are one crate, in the order given, each with its own header 
   expect plan.starts_with(
     "SELL AS IS\n  z (Wrobel 3), 180.00 zł\n  x (Wrobel 4), 260.00 zł\n  y (Sokol 8), 520.00 zł\n\n"
   )
+}
+
+test "a mistake in a later file names that file" {
+  write_crate("a.csv", ["p,Wrobel 3,"])
+  write_crate("b.csv", ["q,Wrobel 3,", "q,Wrobel 3,"])
+  expect run("a.csv b.csv").complaint(2) == "b.csv: q is listed twice"
 }
 
 test "an id that repeats across files is named with both, even if it only looks the same" {
@@ -144,13 +274,7 @@ test "a file can't be given twice" {
   expect run("a.csv a.csv").complaint(2) == "a.csv: p is already listed in a.csv"
 }
 
-test "a mistake in a later file names that file" {
-  write_crate("a.csv", ["p,Wrobel 3,"])
-  write_crate("b.csv", ["q,Wrobel 3,", "q,Wrobel 3,"])
-  expect run("a.csv b.csv").complaint(2) == "b.csv: q is listed twice"
-}
-
-test "at least one crate file is needed" { expect run("").complaint(2).contains("CRATE") }
+// ---- Saving what's left ----
 
 const one_to_carry: List<Text> = ["a,Wrobel 3,", "b,Sokol 8,board+back"]
 const carried = "id,model,broken\nb,Sokol 8,back+board\n"
@@ -204,115 +328,4 @@ test "whichever step of saving fails, there's a plan and its file, or neither" {
   } else {
     expect ran.complaint(3).starts_with("rest.csv: ")
   }
-}
-
-test "a limit that isn't valid is refused, by its option's name" {
-  write_crate("crate.csv", one_to_carry)
-  (option, value) = each(
-    ("--minutes", "-1"),
-    ("--minutes", "1.5"),
-    ("--minutes", "week"),
-    ("--minutes", ""),
-    ("--cash", "-1"),
-    ("--cash", "1,50"),
-    ("--cash", "1.500"),
-    ("--cash", "1000000.01"),
-    ("--cash", ""),
-  )
-  refused = run("crate.csv --rest rest.csv {option}{each(" ", "=")}{value}")
-  expect refused.complaint(2).contains(option)
-}
-
-test "the limits that are given come just before the table, minutes first" {
-  write_crate("crate.csv", ["a,Sokol 8,port"])
-  plan = run("crate.csv --cash 50 --minutes 100000000000000000000 --rounds 100").plan()
-  expect plan.contains(
-    "port\n\nLIMITS\n  55 of 100000000000000000000 bench minutes\n  24.50 of 50.00 zł for spares\n\nPROFIT"
-  )
-}
-
-test "an id that names no phone is refused before any planning" {
-  write_crate("crate.csv", ["P1,Orzel X Pro,coil", "P2,Orzel X Pro,port"])
-  refused = run("crate.csv --keep P1 --keep p2 --rounds 100000{each("", " --rest rest.csv")}")
-  expect refused.complaint(2) == `there's no phone "p2" to keep`
-  expect Legacy.choose_donors never called
-}
-
-test "each --keep takes one id, so a file may follow it" {
-  write_crate("crate.csv", ["-ż,Sokol 8,board", "b,Sokol 8,board"])
-  plan = run("--keep=-ż --keep b crate.csv --rounds 0").plan()
-  expect plan.starts_with("SHELVE\n  -ż (Sokol 8), keep whole\n  b (Sokol 8), keep whole\n\n")
-}
-
-test "a fault under an empty heading is refused, by its line" {
-  (rows, line) =
-    each(("A,Orzel X,coil,board\n", 2), ("B,Sokol 8,port, \nA,Orzel X,coil,board\n", 3))
-  write_file("crate.csv", "id,model,broken,\n{rows}")
-  expect run("crate.csv --rest rest.csv").complaint(2)
-    == "crate.csv: a cell is filled in under an empty heading, on line {line}"
-}
-
-test "a second broken column is refused, though it has a capital" {
-  write_file("crate.csv", "id,model,broken,Broken\nA,Orzel X,,board\n")
-  expect run("crate.csv --rest rest.csv").complaint(2) == "crate.csv: two columns are named broken"
-}
-
-test "two stray quotes that swallow rows are refused, by the line of the first" {
-  (above, line) = each(("", 2), ("D,Sokol 8,,\"rysa\nna boku\"\n", 4))
-  rows = "A,Orzel X,board,\"rysa\nB,Orzel X,camera,\nC,Orzel X Pro,,ekran 6.1\"\n"
-  write_file("crate.csv", "id,model,broken,uwagi\n{above}{rows}")
-  expect run("crate.csv --rest rest.csv").complaint(2)
-    == "crate.csv: a cell of several lines seems to hold a phone's row, on line {line}"
-}
-
-test "a note may name a model, unless a separator sets it apart in one of several lines" {
-  text = """
-    id;model;broken;wymienione;uwagi
-    A;Orzel X Pro;;screen;"ekran z modelu
-    Orzel X
-    Orzel X, Orzel X Pro
-    z Orzel X; sprawdzony"
-    B;Sokol 8;;board;"dawca; Sokol 8"
-
-    """
-  write_file("crate.csv", text)
-  plan = run("crate.csv --rest rest.csv --rounds 100000").plan()
-  expect plan.starts_with(
-    "SELL AS IS\n  A (Orzel X Pro), 1499.99 zł\n  B (Sokol 8), 520.00 zł\n\nPROFIT"
-  )
-}
-
-test "a row that looks empty doesn't get the crate refused" {
-  text = each(
-    "id;model;broken\nA;Orzel X;\n; ;\n",
-    "id,model,broken\nA,Orzel X,\n \n",
-    "id;model;broken;uwagi\nA;Orzel X;;\n;;\n",
-  )
-  write_file("crate.csv", text)
-  plan = run("crate.csv --rest rest.csv --rounds 100000").plan()
-  expect plan.starts_with("SELL AS IS\n  A (Orzel X), 1150.00 zł\n\nPROFIT")
-}
-
-test "several rows that look empty, of any length, don't change the plan" {
-  write_crate("plain.csv", ["A,Orzel X,board", "B,Orzel X,camera"])
-  text = "id;model;broken;uwagi;\r\nA;Orzel X;board;;\r\n; ;\r\n \r\n;;;;;; ;\r\n"
-    + "B;Orzel X;camera;; \r\n; ;;;\r\n;;\r\n"
-  write_file("crate.csv", text)
-  plan = run("crate.csv --rounds 100000").plan()
-  expect plan == run("plain.csv --rounds 100000").plan()
-  expect plan.starts_with("STRIP\n  A (Orzel X), 25 min\n    take the camera for B\n")
-  expect plan.contains("Profit (zł)       1050.00      1050.00\n")
-}
-
-test "a row that has something in it but no id is refused, by its line" {
-  text = "id,model,broken,uwagi\nA,Orzel X,,\"rysa\nna boku\"\n,,,\n,Orzel X,board,\n"
-  write_file("crate.csv", text)
-  expect run("crate.csv --rest rest.csv").complaint(2) == "crate.csv: a phone has no id, on line 5"
-}
-
-test "no option but --keep may be given twice, even with the same value" {
-  write_crate("crate.csv", one_to_carry)
-  option = each("--minutes", "--cash", "--rounds", "--rest")
-  expect run("{option} 10 crate.csv {option}{each(" ", "=")}{each("10", "20")}").complaint(2)
-    == "{option} was given twice (see --help)"
 }
