@@ -4,7 +4,7 @@ import shlex
 import system { FakeDisk, FakeEnv, FakeLog, FakeStdout }
 import ./legacy { OldRepair }
 
-const example_workshop: Str = embed "../examples/workshop.json"
+pub const example_workshop: Str = embed "../examples/workshop.json"
 
 pub fn disk_with_workshop() -> FakeDisk {
   var disk = FakeDisk.new()
@@ -172,9 +172,27 @@ test "a workshop file that isn't JSON is refused" {
   expect run("crate.csv").complaint(2).starts_with("workshop.json: ")
 }
 
+test "a workshop file is refused if a part destroys one that its model doesn't have" {
+  battery = `"battery": {"remove_minutes": 2, "fit_minutes": 2`
+  write_file("workshop.json", example_workshop.replace(battery, battery + `, "destroys": ["coil"]`))
+  write_crate("crate.csv", ["A,Orzel X,"])
+  expect run("crate.csv").complaint(2) == "workshop.json: Wrobel 3 has no coil"
+}
+
 test "a mistake names its file" {
   write_crate("crate.csv", ["a,Wrobel 3,coil"])
   expect run("crate.csv").complaint(2) == "crate.csv: a: Wrobel 3 has no coil"
+}
+
+test "a heading in capitals isn't the column that's needed" {
+  write_file("crate.csv", "ID;model;broken\nA;Orzel X;\n")
+  expect run("crate.csv").complaint(2)
+    == "crate.csv: id: there's no column with this name (no field matches 'ID'), on line 1"
+}
+
+test "an id can't be repeated with another encoding of its accent and another gap" {
+  write_crate("crate.csv", ["ż 1,Orzel X,", "z\u{307}\u{a0}1,Sokol 8,port"])
+  expect run("crate.csv").complaint(2) == "crate.csv: z\u{307}\u{a0}1 is listed twice"
 }
 
 test "a row that looks empty doesn't get the crate refused" {
@@ -203,6 +221,12 @@ test "a row that has something in it but no id is refused, by its line" {
   text = "id,model,broken,uwagi\nA,Orzel X,,\"rysa\nna boku\"\n,,,\n,Orzel X,board,\n"
   write_file("crate.csv", text)
   expect run("crate.csv --rest rest.csv").complaint(2) == "crate.csv: a phone has no id, on line 5"
+}
+
+test "a comma between two faults is refused, by its line" {
+  write_crate("crate.csv", ["B,Sokol 8,port", "A,Orzel X,coil,board"])
+  expect run("crate.csv").complaint(2)
+    == "crate.csv: a row has a different number of cells than the header, on line 3"
 }
 
 test "a fault under an empty heading is refused, by its line" {

@@ -143,3 +143,35 @@ test "punctuation in a note or its heading doesn't get the crate refused" {
 
     """
 }
+
+test "a Latin P1, a Cyrillic one and p1 are three phones, in files with tabs and bars" {
+  write_file("tab.csv", "\u{feff}broken\tid\tmodel\r\nboard\tP1\tOrzel X\r\n")
+  write_crate("none.csv", [])
+  rows = "\u{420}1 | Orzel X | camera + + board+camera\np1|Orzel X Pro|screen"
+  write_file("bar.csv", "\nid | model | broken\n{rows}")
+  expect run("tab.csv none.csv bar.csv --keep P1 --rounds 100000").plan() == """
+    STRIP
+      \u{420}1 (Orzel X), 35 min
+        take the screen for p1
+
+    REPAIR AND SELL
+      p1 (Orzel X Pro), 75 min, 1499.99 zł
+        remove the broken screen
+        fit the screen from \u{420}1
+
+    SHELVE
+      P1 (Orzel X), keep whole
+
+    PROFIT             Old plan  Chosen plan
+      Phones sold             1            1
+      Phones stripped         0            1
+      Bench minutes          75          110
+      Sales (zł)        1499.99      1499.99
+      Spares (zł)        690.00         0.00
+      Labor (zł)          93.75       137.50
+      Profit (zł)        716.24      1362.49
+
+    The chosen plan earns 646.25 zł more.
+
+    """
+}
