@@ -1,6 +1,6 @@
 import random
 import ./fixtures { catalog, crate_of, keeping, workshop_json, workshop_with }
-import ./random_sheets { any_of, blanks, random_sheet }
+import ./random_sheets { any_of, blanks, each_sheet_of_one_phone, random_sheet }
 
 test "a phone may have any number of broken parts" {
   phones = crate_of(["a,Mini,", "b, Maxi ,board + screen+board"]).phones
@@ -119,34 +119,20 @@ test "every fault that's written down is read, and no other" (faults: List<List<
   }
 }
 
-// Puts a column at any place among those that are there.
-fn with_column(take columns: List<(Text, Text)>, heading: Str, cell: Str) -> List<(Text, Text)> {
-  columns.insert(each(0..=columns.size), (heading, cell))
-  columns
-}
-
-fn read_columns(columns: [(Text, Text)]) -> Crate {
-  separator = each(",", ";")
-  header = columns.map(column => column.0).join(separator)
-  row = columns.map(column => column.1).join(separator)
-  Crate.read(each("", "\u{feff}", "\n") + "{header}\n{row}", workshop_with())
-}
-
-const one_phone: List<(Text, Text)> = [("id", "a"), ("model", "Mini"), ("broken", "screen")]
-
 test "extra columns change nothing, wherever they are and whatever else they're called" {
+  var sheet = each_sheet_of_one_phone()
   (heading, cell) = each(("", " "), ("note", "board"), ("board", "board"))
-  first = with_column(one_phone, heading, cell)
+  sheet.insert_column(each(0..=3), [heading, cell])
   (other_heading, other_cell) = each(("", ""), ("note", "b"), (" note", "b"), ("Broken?", "b"))
-  [phone] = read_columns(with_column(first, other_heading, other_cell)).phones
-    else panic("a phone was lost or made up")
-  expect phone.id == "a" and phone.model.name == "Mini" and phone.broken == ["screen"]
+  sheet.insert_column(each(0..=4), [other_heading, other_cell])
+  expect sheet.read() == sheet.phones
 }
 
 test "a column that's needed can't be given twice" {
+  var sheet = each_sheet_of_one_phone()
   (name, cell) = each(("id", "b"), ("model", "Maxi"), ("broken", "board"))
-  heading = each("{name}", " {name}\t", "\"{name}\"")
-  expect read_columns(with_column(one_phone, heading, cell)) fails Mistake { .. }
+  sheet.insert_column(each(0..=3), [each("{name}", " {name}\t", "\"{name}\""), cell])
+  expect sheet.read() fails Mistake(e) and e.message == "two columns are named {name}"
 }
 
 test "a drawn file is read as just the phones that it lists" {

@@ -9,27 +9,34 @@ pub data Sheet {
   phones: List<Phone>,
   rows: List<List<Text>>,
   separator: csv.Separator,
-  ending: Text,
+  ending: Text = "\n",
+  start: Text = "",  // What comes before the header.
 }
 
 pub fn Sheet.read(self) -> List<Phone> {
-  text = @rows.map(row => row.join("{Char(@separator)}")).join(@ending)
+  text = @start + @rows.map(row => row.join("{Char(@separator)}")).join(@ending)
   Crate.read(text, workshop_with()).phones
 }
 
 // The line on which a row starts.
 pub fn Sheet.line_of(self, row: Size) -> Int {
-  1 + row + @rows[..row].sum(cells => cells.sum(cell => cell.count("\n")))
+  1 + @start.count("\n") + row + @rows[..row].sum(cells => cells.sum(cell => cell.count("\n")))
+}
+
+// It takes the heading and then a cell for each other row, as they're typed.
+pub fn Sheet.insert_column(edit self, column: Size, cells: [Text]) {
+  for at, cell in cells { @rows[at].insert(column, cell) }
 }
 
 // Puts a column at any place among those that are there, and returns that place.
 pub fn Sheet.add_column(edit self, heading: Str, cells: [Text], edit rng: Rng) -> Size {
   column = rng.below(@rows[0].size + 1)
-  for at in 0..@rows.size {
+  typed = List.filled_by(@rows.size, at => {
     text: Text = if at == 0 { heading } else { any_of(cells, edit rng) }
-    @rows[at].insert(column, @typed(text, edit rng))
-  }
+    @typed(text, edit rng)
+  })
 
+  @insert_column(column, typed)
   column
 }
 
@@ -71,6 +78,16 @@ const headings: List<Text> = ["uwagi", "board", "broken 2", "Models", "stan\nobu
 const notes: List<Text> = [
   "", " ", "rysa", "board", "Mini", "6\"", "rysa\nna boku", "z\r\nMaxi\r\n",
 ]
+
+// For tests that try every case: one that calls this runs for two separators and three starts.
+pub fn each_sheet_of_one_phone() -> Sheet {
+  Sheet {
+    phones: [Phone { id: "a", model: workshop_with().models["Mini"], broken: ["screen"] }],
+    rows: [["id", "model", "broken"], ["a", "Mini", "screen"]],
+    separator: each(',', ';'),
+    start: each("", "\u{feff}", "\n"),
+  }
+}
 
 pub fn random_sheet(edit rng: Rng) -> Sheet {
   workshop = workshop_with()
