@@ -1,7 +1,7 @@
 // A crate of phones, as read from the CSV file that's filled in when they're tested.
 import csv
-import printf
 import unicode
+import ./phone_id { appearance }
 import ./workshop { Mistake, Model, Workshop }
 
 pub data Phone {
@@ -193,47 +193,6 @@ pub fn Crate.join(take files: List<CrateFile>, take workshop: Workshop) -> Crate
   }
 
   Crate { workshop, phones }
-}
-
-pub spec fn is_same_id(a: Text, b: Text) -> Bool { appearance(a) == appearance(b) }
-
-// Marks the phones that these ids name as kept.
-pub fn Crate.keep(edit self, ids: [Text]) {
-  claim succeeds == every id in ids {
-    any phone in old @phones { is_same_id(id, phone.id) }
-  }
-
-  claim identical(@workshop, old @workshop) and @phones.size == old @phones.size
-  claim if succeeds {
-    every at, phone in old @phones {
-      is_named = any id in ids { is_same_id(id, phone.id) }
-      identical(@phones[at], Phone { ..phone, is_kept: phone.is_kept or is_named })
-    }
-  }
-
-  // Comparing ids takes a while in a large crate.
-  if ids.is_empty() { return }
-
-  listed = @phones.map(phone => appearance(phone.id))
-  known = Set.of(listed)
-  if ids.first_where(id => not known.has(appearance(id))) is some(unknown) {
-    fail Mistake { message: "there's no phone \"{unknown}\" to keep" }
-  }
-
-  wanted = Set.of(ids.map(id => appearance(id)))
-  for at, id in listed {
-    if wanted.has(id) { @phones[at].is_kept = true }
-  }
-}
-
-// What a technician sees of an id. One that's pasted into a spreadsheet may bring more with it.
-fn appearance(id: Str) -> Text {
-  var visible = ""
-  for char in id.chars {
-    if not unicode.is_default_ignorable(char) { visible.push_char(char) }
-  }
-
-  printf.replace_control_chars(unicode.words(unicode.nfc(visible)).join(" "))
 }
 
 fn phone_of(row: Row, workshop: Workshop) -> Phone {

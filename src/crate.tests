@@ -1,5 +1,5 @@
 import random
-import ./fixtures { catalog, crate_of, keeping, workshop_json, workshop_with }
+import ./fixtures { catalog, crate_of, workshop_json, workshop_with }
 import ./random_sheets { any_of, blanks, each_sheet_of_one_phone, random_sheet }
 
 test "a phone may have any number of broken parts" {
@@ -31,54 +31,6 @@ test "a mistake names its phone" {
   expect crate_of([",Mini,"]) fails Mistake { message: "a phone has no id, on line 2" }
   expect crate_of(["a,Midi,"]) fails Mistake { message: "a: the workshop file has no model Midi" }
   expect crate_of(["a,Mini,scren"]) fails Mistake { message: "a: Mini has no scren" }
-}
-
-test "a no-break space doesn't hide a repeated or empty id" {
-  expect crate_of(["a,Mini,", "a\u{a0},Mini,screen"]) fails Mistake {
-    message: "a\u{a0} is listed twice",
-  }
-
-  expect crate_of(["\u{a0},Mini,"]) fails Mistake { message: "a phone has no id, on line 2" }
-}
-
-test "two phones can't have ids that look alike, and none can have an id that can't be seen" {
-  gap = each(" ", "  ", "\u{a0}", "\u{2009}", "\t", "\n")
-  unseen = each("", "\u{ad}", "\u{200b}", "\u{200e}", "\u{2060}", "\u{feff}")
-  margin = each("", "\u{a0}", "\u{3000}", "\n")
-  id = "\"{margin}{unseen}{each("ż", "z\u{307}")}{unseen}{gap}1{margin}\""
-
-  expect crate_of(["ż 1,Mini,", "{id},Mini,"]) fails Mistake { .. }
-  expect crate_of(["\"{margin}{unseen}{gap}\",Mini,"]) fails Mistake {
-    message: "a phone has no id, on line 2",
-  }
-
-  expect crate_of(["z 1,Mini,", "Ż 1,Mini,", "ż1,Mini,", "{id},Mini,"]).phones.size == 4
-}
-
-test "nor can they differ only in control characters, which are all printed alike" {
-  expect crate_of(["a\u{1},Mini,", "a\u{1b},Mini,"]) fails Mistake { .. }
-}
-
-fn kept_ids(ids: [Text]) -> List<Text> {
-  crate = crate_of(["p1,Mini,", "P1,Mini,", "\"a,b\",Mini,", "z\u{307}\u{a0}1,Maxi,screen"])
-  keeping(crate, ids).phones.filter(phone => phone.is_kept).map(phone => phone.id)
-}
-
-test "just the phones that are named are kept, and naming one twice is harmless" {
-  expect kept_ids([]).is_empty()
-  expect kept_ids(["P1"]) == ["P1"]
-  expect kept_ids(["a,b", "p1", "a,b"]) == ["p1", "a,b"]
-}
-
-test "a phone is kept by any id that looks like its own" {
-  id = each("ż 1", "z\u{307}  1", " ż\t1\n", "ż\u{200b} 1")
-  expect kept_ids([id]) == ["z\u{307}\u{a0}1"]
-}
-
-test "the first id that names no phone is refused" {
-  id = each("p", "p11", "a", "p1,P1", "Ż 1", "ż1", "", "\u{200b}")
-  expect kept_ids(["p1", id, "x"]) fails Mistake(e)
-    and e.message == "there's no phone \"{id}\" to keep"
 }
 
 // Each of these would otherwise put a broken phone on sale.

@@ -3,6 +3,7 @@
 // A Mini's screen fits a Maxi and the reverse. Its battery fits a Maxi, but not the reverse. In
 // both, reaching the battery destroys the screen.
 import ./crate { Crate }
+import ./kept_phones { mark_kept }
 import ./legacy { Catalog, Listing }
 import ./limits { CashLimit, Limits, MinuteLimit }
 import ./plan { Fate, Source }
@@ -42,7 +43,7 @@ pub fn crate_of(rows: [Text], spares: Str = "") -> Frozen<Crate> {
 }
 
 pub fn keeping(take crate: Frozen<Crate>, ids: [Text]) -> Frozen<Crate> {
-  crate.edit_value(each => each.keep(ids))
+  crate.edit_value(each => mark_kept(edit each, ids))
   crate
 }
 

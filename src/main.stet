@@ -4,11 +4,13 @@ import glue
 import io
 import system
 import ./choice { Choice }
-import ./crate { Crate, CrateFile, csv_of, is_same_id }
+import ./crate { Crate, CrateFile, csv_of }
+import ./kept_phones { mark_kept }
 import ./leftovers { leftovers }
 import ./legacy { Legacy }
 import ./limits { CashLimit, Limits, MinuteLimit }
 import ./old_plan { OldPlan, UnknownPhone }
+import ./phone_id { is_same_id }
 import ./plan { Plan }
 import ./report
 import ./workshop { Mistake, Workshop }
@@ -71,7 +73,7 @@ fn plan_crate(options: Options) -> Planned {
   }
 
   var crate = Crate.join(options.crates.map(file => read_crate_file(file, workshop)), workshop)
-  crate.keep(options.keep)
+  mark_kept(edit crate, options.keep)
   old_repairs = Legacy.choose_donors(old_plan.handsets(crate))
   limits = Limits { minutes: options.minutes, cash: options.cash }
   replayed = OldPlan.replay(Frozen.of(crate), old_repairs, limits)
