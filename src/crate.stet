@@ -1,6 +1,5 @@
 // A crate of phones, as read from the CSV file that's filled in when they're tested.
-import csv
-import unicode
+import ./crate_csv { Row, rows_of }
 import ./phone_id { appearance }
 import ./workshop { Mistake, Model, Workshop }
 
@@ -26,118 +25,6 @@ pub fn Phone.parts_to_replace(self) -> List<Text> {
   lost
 }
 
-data Row { id: Text, model: Text, broken: Text }
-
-Row is csv.Csv
-
-// Where a file has the columns that are needed. Any other is extra.
-data Columns { id: Size, model: Size, broken: Size }
-
-fn Columns.find(header: [Text]) -> Columns? {
-  names = header.map(heading => unpadded(heading))
-  Columns {
-    id: try names.find("id"),
-    model: try names.find("model"),
-    broken: try names.find("broken"),
-  }
-}
-
-fn Columns.is_extra(self, at: Size) -> Bool { at != @id and at != @model and at != @broken }
-
-fn Columns.row_of(self, cells: [Text]) -> Row {
-  Row { id: unpadded(cells[@id]), model: unpadded(cells[@model]), broken: unpadded(cells[@broken]) }
-}
-
-const padding = ascii_set(" \t")
-
-fn unpadded(cell: Str) -> Str { cell.trim_chars(padding) }
-
-const separators: List<csv.Separator> = [',', ';', '\t', '|']
-
-// If none fits, the file will be refused, and the guess only decides what's said of its header.
-fn separator_of(text: Str) -> csv.Separator {
-  separators.first_where(separator => fits_header(separator, text)) else csv.guess_separator(text)
-}
-
-fn fits_header(separator: csv.Separator, text: Str) -> Bool {
-  var reader = csv.reader(text, separator)
-
-  // With the wrong separator, a quoted heading seems to have a misplaced quote.
-  has_header = reader.next() catch csv.ParseError(_) { false }
-  has_header and Columns.find(reader.row) is not none
-}
-
-// The rows that have something in them, each with the line on which it starts.
-fn rows_of(text: Str, workshop: Workshop) -> List<(Size, Row)> {
-  separator = separator_of(text)
-  var reader = csv.reader(text, separator)
-  header: List<Text> = if reader.next() { copy reader.row } else { [] }
-  refuse_second_columns(header)
-  columns = Columns.find(header) else refuse_missing_column(text, separator)
-  refuse_swallowed_rows(reader, columns, separator, workshop)
-
-  var rows = List<(Size, Row)>()
-  while reader.next() {
-    if reader.row.all(cell => cell.is_blank()) { continue }
-    if reader.row.size != header.size {
-      fail csv.ParseError { line: reader.line, kind: :wrong_cell_count }
-    }
-
-    refuse_unheaded_cells(reader.row, header, reader.line)
-    refuse_swallowed_rows(reader, columns, separator, workshop)
-    rows.push((reader.line, columns.row_of(reader.row)))
-  }
-
-  rows
-}
-
-// An extra column may share its heading with another, but one that's needed may not.
-fn refuse_second_columns(header: [Text]) {
-  for name in csv.column_names<Row>() {
-    if header.count(heading => unicode.trim(heading).lower_ascii() == name) > 1 {
-      fail Mistake { message: "two columns are named {name}" }
-    }
-  }
-}
-
-// Such a cell may be a fault that was typed after a separator, in place of a +.
-fn refuse_unheaded_cells(cells: [Text], header: [Text], line: Size) {
-  for at, cell in cells {
-    if header[at].is_blank() and not cell.is_blank() {
-      fail Mistake { message: "a cell is filled in under an empty heading, on line {line}" }
-    }
-  }
-}
-
-// Two stray quotes make one cell of all that's between them, which is still valid CSV.
-fn refuse_swallowed_rows(
-  reader: csv.Reader,
-  columns: Columns,
-  separator: csv.Separator,
-  workshop: Workshop,
-) {
-  for at, cell in reader.row {
-    if not (columns.is_extra(at) and cell.has('\n')) { continue }
-    if cell.lines().any(line => looks_like_row(line, separator, workshop)) {
-      fail Mistake {
-        message: "a cell of several lines seems to hold a phone's row, on line {reader.line}",
-      }
-    }
-  }
-}
-
-fn looks_like_row(line: Str, separator: csv.Separator, workshop: Workshop) -> Bool {
-  line.has(separator)
-    and line.split(separator).any(piece => workshop.models.has(unicode.trim(piece)))
-}
-
-// The library's message says which column it is, and which headings it found in its place.
-fn refuse_missing_column(text: Str, separator: csv.Separator) -> never {
-  options = csv.Options { separator, header_rules: csv.HeaderRules { duplicate_names: :first } }
-  _ = csv.decode_with<Row>(text, options, records: csv.RecordOptions { trim_cells: true })
-  panic("a header that lacks a column can't be decoded")
-}
-
 pub fn Crate.read(text: Str, take workshop: Workshop) -> Crate {
   rows = rows_of(text, workshop) catch e {
     fail match e {
@@ -159,17 +46,6 @@ pub fn Crate.read(text: Str, take workshop: Workshop) -> Crate {
   }
 
   Crate { workshop, phones }
-}
-
-// Writes a crate's file. A program reads it back, so no id is altered to suit a spreadsheet.
-pub fn csv_of(phones: [Phone]) -> Text {
-  var out = csv.Writer.for_programs(',', line_ending: :lf)
-  out.write_header<Row>()
-  for phone in phones {
-    out.write_row([phone.id, phone.model.name, phone.broken.join("+")])
-  }
-
-  out.take_text()
 }
 
 pub data CrateFile { name: Text, phones: List<Phone> }

@@ -4,7 +4,8 @@ import glue
 import io
 import system
 import ./choice { Choice }
-import ./crate { Crate, CrateFile, csv_of }
+import ./crate { Crate, CrateFile }
+import ./crate_csv { csv_of }
 import ./kept_phones { mark_kept }
 import ./leftovers { leftovers }
 import ./legacy { Legacy }
