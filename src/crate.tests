@@ -6,6 +6,15 @@ test "a phone may have any number of broken parts" {
   expect phones[1].model.name == "Maxi" and phones[1].broken == ["board", "screen"]
 }
 
+test "a cell loses only spaces and tabs, and each of its parts loses line breaks too" {
+  [phone] = crate_of(["\" \t\u{a0}a\n \",\tMini ,\"screen+\r\nboard\n\""]).phones
+    else panic("a phone was lost or made up")
+  expect phone.id == "\u{a0}a\n" and phone.broken == ["screen", "board"]
+  expect crate_of([each("a,Mini\u{a0},", "a,\"Mini\n\",", "a,Mini,board\u{a0}")]) fails Mistake {
+    ..,
+  }
+}
+
 test "a mistake names its phone" {
   expect crate_of(["a,Mini,", "a,Maxi,"]) fails Mistake { message: "a is listed twice" }
   expect crate_of([",Mini,"]) fails Mistake { message: "a phone has no id, on line 2" }

@@ -293,6 +293,19 @@ test "an id that repeats across files is named with both, even if it only looks 
   expect run("a.csv b.csv c.csv").complaint(2) == "c.csv: {id} is already listed in a.csv"
 }
 
+test "a repeat across files is only reported if no file has a mistake of its own" {
+  write_crate("a.csv", ["p,Wrobel 3,", "q,Wrobel 3,"])
+  write_crate("b.csv", ["q,Wrobel 3,", "p,Wrobel 3,"])
+  write_crate("twice.csv", ["p,Wrobel 3,", "p,Wrobel 3,"])
+  (later, message) = each(
+    ("b.csv a.csv", "b.csv: q is already listed in a.csv"),
+    ("twice.csv", "twice.csv: p is listed twice"),
+    ("b.csv twice.csv", "twice.csv: p is listed twice"),
+    ("b.csv nowhere.csv", "nowhere.csv: no such file or folder"),
+  )
+  expect run("a.csv {later}").complaint(2) == message
+}
+
 test "a file can't be given twice" {
   write_crate("a.csv", ["p,Wrobel 3,"])
   expect run("a.csv a.csv").complaint(2) == "a.csv: p is already listed in a.csv"
