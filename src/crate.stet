@@ -34,10 +34,10 @@ pub fn Crate.read(text: Str, take workshop: Workshop) -> Crate {
   }
 
   var phones = List<Phone>(), ids = Set<Text>()
-  for (line, row) in rows {
+  for row in rows {
     id = appearance(row.id)
     if id.is_empty() {
-      fail Mistake { message: "a phone has no id, on line {line}" }
+      fail Mistake { message: "a phone has no id, on line {row.line}" }
     }
 
     if ids.has(id) { fail Mistake { message: "{row.id} is listed twice" } }

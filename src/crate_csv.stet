@@ -2,28 +2,41 @@
 import csv
 import unicode
 import ./crate { Phone }
+import ./missing_column { MissingColumn }
 import ./workshop { Mistake, Workshop }
 
-pub data Row { id: Text, model: Text, broken: Text }
+const needed_headings: List<Text> = ["id", "model", "broken"]
 
-Row is csv.Csv
+// A row's needed cells, and the line on which it starts.
+pub data Row { line: Size, id: Text, model: Text, broken: Text }
 
 // Where a file has the columns that are needed. Any other is extra.
 data Columns { id: Size, model: Size, broken: Size }
 
-fn Columns.find(header: [Text]) -> Columns? {
-  names = header.map(heading => unpadded(heading))
+fn Columns.find(header: [Text]) -> Columns {
   Columns {
-    id: try names.find("id"),
-    model: try names.find("model"),
-    broken: try names.find("broken"),
+    id: column_named("id", header),
+    model: column_named("model", header),
+    broken: column_named("broken", header),
+  }
+}
+
+fn column_named(name: Str, header: [Text]) -> Size {
+  header.find_where(heading => unpadded(heading) == name) else fail MissingColumn {
+    name,
+    other_headings: header.filter(heading => not needed_headings.has(unpadded(heading))),
   }
 }
 
 fn Columns.is_extra(self, at: Size) -> Bool { at != @id and at != @model and at != @broken }
 
-fn Columns.row_of(self, cells: [Text]) -> Row {
-  Row { id: unpadded(cells[@id]), model: unpadded(cells[@model]), broken: unpadded(cells[@broken]) }
+fn Columns.row_of(self, cells: [Text], line: Size) -> Row {
+  Row {
+    line,
+    id: unpadded(cells[@id]),
+    model: unpadded(cells[@model]),
+    broken: unpadded(cells[@broken]),
+  }
 }
 
 const padding = ascii_set(" \t")
@@ -42,19 +55,24 @@ fn fits_header(separator: csv.Separator, text: Str) -> Bool {
 
   // With the wrong separator, a quoted heading seems to have a misplaced quote.
   has_header = reader.next() catch csv.ParseError(_) { false }
-  has_header and Columns.find(reader.row) is not none
+  if not has_header { return false }
+  _ = Columns.find(reader.row) catch MissingColumn(_) { return false }
+  true
 }
 
-// The rows that have something in them, each with the line on which it starts.
-pub fn rows_of(text: Str, workshop: Workshop) -> List<(Size, Row)> {
+// The rows that have something in them.
+pub fn rows_of(text: Str, workshop: Workshop) -> List<Row> {
   separator = separator_of(text)
   var reader = csv.reader(text, separator)
   header: List<Text> = if reader.next() { copy reader.row } else { [] }
   refuse_second_columns(header)
-  columns = Columns.find(header) else refuse_missing_column(text, separator)
+  columns = Columns.find(header) catch MissingColumn(missing) {
+    fail missing.explained(text, reader)
+  }
+
   refuse_swallowed_rows(reader, columns, separator, workshop)
 
-  var rows = List<(Size, Row)>()
+  var rows = List<Row>()
   while reader.next() {
     if reader.row.all(cell => cell.is_blank()) { continue }
     if reader.row.size != header.size {
@@ -63,7 +81,7 @@ pub fn rows_of(text: Str, workshop: Workshop) -> List<(Size, Row)> {
 
     refuse_unheaded_cells(reader.row, header, reader.line)
     refuse_swallowed_rows(reader, columns, separator, workshop)
-    rows.push((reader.line, columns.row_of(reader.row)))
+    rows.push(columns.row_of(reader.row, reader.line))
   }
 
   rows
@@ -71,7 +89,7 @@ pub fn rows_of(text: Str, workshop: Workshop) -> List<(Size, Row)> {
 
 // An extra column may share its heading with another, but one that's needed may not.
 fn refuse_second_columns(header: [Text]) {
-  for name in csv.column_names<Row>() {
+  for name in needed_headings {
     if header.count(heading => unicode.trim(heading).lower_ascii() == name) > 1 {
       fail Mistake { message: "two columns are named {name}" }
     }
@@ -109,17 +127,10 @@ fn looks_like_row(line: Str, separator: csv.Separator, workshop: Workshop) -> Bo
     and line.split(separator).any(piece => workshop.models.has(unicode.trim(piece)))
 }
 
-// The library's message says which column it is, and which headings it found in its place.
-fn refuse_missing_column(text: Str, separator: csv.Separator) -> never {
-  options = csv.Options { separator, header_rules: csv.HeaderRules { duplicate_names: :first } }
-  _ = csv.decode_with<Row>(text, options, records: csv.RecordOptions { trim_cells: true })
-  panic("a header that lacks a column can't be decoded")
-}
-
 // Writes a crate's file. A program reads it back, so no id is altered to suit a spreadsheet.
 pub fn csv_of(phones: [Phone]) -> Text {
   var out = csv.Writer.for_programs(',', line_ending: :lf)
-  out.write_header<Row>()
+  out.write_row(needed_headings)
   for phone in phones {
     out.write_row([phone.id, phone.model.name, phone.broken.join("+")])
   }
