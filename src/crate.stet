@@ -1,7 +1,5 @@
-// A crate of phones, as read from the CSV file that's filled in when they're tested.
-import ./crate_csv { Row, rows_of }
-import ./phone_id { appearance }
-import ./workshop { Mistake, Model, Workshop }
+// A crate of phones, each with the faults that were found when it was tested.
+import ./workshop { Model, Workshop }
 
 pub data Phone {
   id: Text,
@@ -23,68 +21,4 @@ pub fn Phone.parts_to_replace(self) -> List<Text> {
   }
 
   lost
-}
-
-pub fn Crate.read(text: Str, take workshop: Workshop) -> Crate {
-  rows = rows_of(text, workshop) catch e {
-    fail match e {
-      Mistake(mistake) => mistake
-      else => Mistake { message: "{e}" }
-    }
-  }
-
-  var phones = List<Phone>(), ids = Set<Text>()
-  for row in rows {
-    id = appearance(row.id)
-    if id.is_empty() {
-      fail Mistake { message: "a phone has no id, on line {row.line}" }
-    }
-
-    if ids.has(id) { fail Mistake { message: "{row.id} is listed twice" } }
-    ids.add(id)
-    phones.push(phone_of(row, workshop))
-  }
-
-  Crate { workshop, phones }
-}
-
-pub data CrateFile { name: Text, phones: List<Phone> }
-
-// Makes one crate of several files' phones, in the order given.
-pub fn Crate.join(take files: List<CrateFile>, take workshop: Workshop) -> Crate {
-  // One file's ids were compared as it was read, which takes a while in a large crate.
-  if files.size == 1 { return Crate { workshop, phones: files.remove(0).phones } }
-
-  var phones = List<Phone>(), file_names = Map<Text, Text>()
-  for file in take files {
-    for phone in take file.phones {
-      id = appearance(phone.id)
-      if file_names.get(id) is some(earlier) {
-        fail Mistake { message: "{file.name}: {phone.id} is already listed in {earlier}" }
-      }
-
-      file_names[id] = file.name
-      phones.push(phone)
-    }
-  }
-
-  Crate { workshop, phones }
-}
-
-fn phone_of(row: Row, workshop: Workshop) -> Phone {
-  model = workshop.models.get(row.model)
-    else fail Mistake { message: "{row.id}: the workshop file has no model {row.model}" }
-
-  var broken = List<Text>()
-  for piece in row.broken.split('+') {
-    part = piece.trim()
-    if part.is_empty() { continue }
-    if not model.parts.has(part) {
-      fail Mistake { message: "{row.id}: {row.model} has no {part}" }
-    }
-
-    _ = broken.push_unique(part)
-  }
-
-  Phone { id: row.id, model, broken }
 }

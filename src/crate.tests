@@ -1,47 +1,9 @@
-import ./fixtures { catalog, crate_of, workshop_json }
-
-test "a phone may have any number of broken parts" {
-  phones = crate_of(["a,Mini,", "b, Maxi ,board + screen+board"]).phones
-  expect phones[0].broken.is_empty()
-  expect phones[1].model.name == "Maxi" and phones[1].broken == ["board", "screen"]
-}
-
-test "a cell loses only spaces and tabs, and each of its parts loses line breaks too" {
-  [phone] = crate_of(["\" \t\u{a0}a\n \",\tMini ,\"screen+\r\nboard\n\""]).phones
-    else panic("a phone was lost or made up")
-  expect phone.id == "\u{a0}a\n" and phone.broken == ["screen", "board"]
-  expect crate_of([each("a,Mini\u{a0},", "a,\"Mini\n\",", "a,Mini,board\u{a0}")]) fails Mistake {
-    ..,
-  }
-}
-
-test "a mistake names its phone" {
-  expect crate_of(["a,Mini,", "a,Maxi,"]) fails Mistake { message: "a is listed twice" }
-  expect crate_of([",Mini,"]) fails Mistake { message: "a phone has no id, on line 2" }
-  expect crate_of(["a,Midi,"]) fails Mistake { message: "a: the workshop file has no model Midi" }
-  expect crate_of(["a,Mini,scren"]) fails Mistake { message: "a: Mini has no scren" }
-}
+import ./fixtures { catalog, crate_in, crate_of, workshop_json }
 
 test "a repair replaces what it destroys, and what that destroys in turn" {
   expect crate_of(["a,Mini,screen"]).phones[0].parts_to_replace() == ["screen"]
 
   source = workshop_json().replace(`"fit_minutes": 7`, `"fit_minutes": 7, "destroys": ["battery"]`)
-  crate = Crate.read("id,model,broken\na,Mini,board", Workshop.read(source, catalog()))
+  crate = crate_in("id,model,broken\na,Mini,board", Workshop.read(source, catalog()))
   expect crate.phones[0].parts_to_replace() == ["board", "battery", "screen"]
-}
-
-type Fault = screen | battery | board
-
-test "every fault that's written down is read, and no other" (faults: List<List<Fault>>) {
-  plus = each("+", " + ", "++")
-  rows = List.filled_by(
-    faults.size,
-    at => "p{at},Mini," + faults[at].map(fault => fault.name).join(plus),
-  )
-  phones = crate_of(rows).phones
-  expect phones.size == faults.size
-  for at, phone in phones {
-    expect phone.id == "p{at}"
-    expect phone.broken.sorted() == Set.of(faults[at]).map(fault => "{fault.name}").sorted()
-  }
 }

@@ -1,13 +1,13 @@
 import random
 import ./crate { Crate }
-import ./fixtures { crate_of, workshop_with }
+import ./fixtures { crate_in, crate_of }
 import ./random_sheets { any_of, blanks, each_sheet_of_one_phone, random_sheet }
 
 // ---- Whole files ----
 
 test "a file from a Polish spreadsheet is read" {
   text = "\u{feff}id;model;broken;uwagi\r\nżółty;Mini;screen;rysa, z tyłu\r\n"
-  expect Crate.read(text, workshop_with()).phones.map(phone => phone.id) == ["żółty"]
+  expect crate_in(text).phones.map(phone => phone.id) == ["żółty"]
 }
 
 test "a drawn file is read as just the phones that it lists" {
@@ -19,7 +19,7 @@ test "a drawn file is read as just the phones that it lists" {
 // Each of these would otherwise put a broken phone on sale.
 test "a fault can't be lost to a missing column, a short row or a comma between parts" {
   text = each("id,model\na,Mini", "id,model,broken\na,Mini", "id,model,broken\na,Mini,screen,board")
-  expect Crate.read(text, workshop_with()) fails Mistake { .. }
+  expect crate_in(text) fails Mistake { .. }
 }
 
 test "a fault can't be lost to a second broken column, or to a quote that's left open" {
@@ -27,7 +27,7 @@ test "a fault can't be lost to a second broken column, or to a quote that's left
     "id,model,broken,broken\na,Mini,,screen",
     "id,model,broken,note\na,Mini,,\"6\nb,Mini,screen,",
   )
-  expect Crate.read(text, workshop_with()) fails Mistake { .. }
+  expect crate_in(text) fails Mistake { .. }
 }
 
 // ---- The separator ----
@@ -38,7 +38,7 @@ test "of two separators that fit the header, the first is the file's" {
   (first, later) = (separators[at], separators[each(at + 1..4)])
   header = "id,model,broken,x".replace(",", later) + ",id,model,broken".replace(",", first)
   row = "b,Midi,,x".replace(",", later) + ",a,Mini,".replace(",", first)
-  expect Crate.read("{header}\n{row}", workshop_with()).phones.map(phone => phone.id) == ["a"]
+  expect crate_in("{header}\n{row}").phones.map(phone => phone.id) == ["a"]
 }
 
 test "if no separator fits, the message says what's wrong with the header" {
@@ -49,7 +49,7 @@ test "if no separator fits, the message says what's wrong with the header" {
     ("id;id;model\na;b;Mini", "two columns are named id"),
     ("id,model,\"broken\na,Mini,", "a quote isn't closed, on line 1"),
   )
-  expect Crate.read(text, workshop_with()) fails Mistake(e) and e.message == message
+  expect crate_in(text) fails Mistake(e) and e.message == message
 }
 
 // ---- Extra columns and repeated headings ----
@@ -65,7 +65,7 @@ test "extra columns change nothing, wherever they are and whatever else they're 
 
 test "two extra columns may have the same heading" {
   text = "id;uwagi;model;broken;uwagi\na;rysa;Mini;screen;brak"
-  expect Crate.read(text, workshop_with()).phones.map(phone => phone.id) == ["a"]
+  expect crate_in(text).phones.map(phone => phone.id) == ["a"]
 }
 
 test "a column that's needed can't be given twice" {
@@ -104,8 +104,8 @@ test "a column with an empty heading is ignored just while it's empty" {
 
 test "a spreadsheet's blank rows are skipped, but not a row that only lacks its id" {
   text = "id;model;broken;uwagi\r\na;Mini;;\r\n;;;\r\nb;Mini;screen;\r\n;;;\r\n"
-  expect Crate.read(text, workshop_with()).phones.map(phone => phone.id) == ["a", "b"]
-  expect Crate.read(text + each(";Mini;;", ";;screen;", ";;;rysa"), workshop_with()) fails Mistake {
+  expect crate_in(text).phones.map(phone => phone.id) == ["a", "b"]
+  expect crate_in(text + each(";Mini;;", ";;screen;", ";;;rysa")) fails Mistake {
     message: "a phone has no id, on line 6",
   }
 }
@@ -163,9 +163,7 @@ test "wherever two stray quotes join rows, the crate is refused, so no phone van
         == "a cell of several lines seems to hold a phone's row, on line {sheet.line_of(first)}")
 }
 
-fn read_note(note: Str) -> Crate {
-  Crate.read("id;model;broken;uwagi\na;Mini;;\"{note}\"", workshop_with())
-}
+fn read_note(note: Str) -> Crate { crate_in("id;model;broken;uwagi\na;Mini;;\"{note}\"") }
 
 test "any line of a note is taken for a row if one of its pieces, trimmed, is a model" {
   line = each("Maxi;", ";Maxi", "b; Maxi\t;board", "b;\u{a0}Maxi")
@@ -183,7 +181,7 @@ test "a line in which no piece is a model is a note, even if it's a row with a m
 
 test "a heading that swallows a row is refused, by its own line" {
   text = "\nid,model,broken,\"uwagi\na,Mini,,6\"\nb,Mini,,"
-  expect Crate.read(text, workshop_with()) fails Mistake {
+  expect crate_in(text) fails Mistake {
     message: "a cell of several lines seems to hold a phone's row, on line 2",
   }
 }
@@ -229,7 +227,7 @@ test "every id that can be read is read back unchanged from the file that's writ
     "Mini,screen+board,\"{pieces.join("").replace("\"", "\"\"")}\"\n"
   })
 
-  phones = Crate.read("model,broken,id\n" + rows.join(""), workshop_with()).phones
+  phones = crate_in("model,broken,id\n" + rows.join("")).phones
   expect phones.size == rows.size
-  expect Crate.read(csv_of(phones), workshop_with()).phones == phones
+  expect crate_in(csv_of(phones)).phones == phones
 }

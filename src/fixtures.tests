@@ -3,6 +3,7 @@
 // A Mini's screen fits a Maxi and the reverse. Its battery fits a Maxi, but not the reverse. In
 // both, reaching the battery destroys the screen.
 import ./crate { Crate }
+import ./crate_reader { CrateReader }
 import ./kept_phones { mark_kept }
 import ./legacy { Catalog, Listing }
 import ./limits { CashLimit, Limits, MinuteLimit }
@@ -37,9 +38,16 @@ pub fn workshop_with(spares: Str = "") -> Workshop {
 
 pub const one_spare_screen = `{"model": "Mini", "part": "screen", "price": 40.50, "stock": 1}`
 
+// Takes the whole text of a crate's file.
+pub fn crate_in(text: Str, take workshop: Workshop = workshop_with()) -> Crate {
+  var reader = CrateReader(workshop)
+  reader.add_file("crate.csv", text)
+  reader.finish()
+}
+
 // Each row is a line of the crate's file, such as "a,Mini,screen+board".
 pub fn crate_of(rows: [Text], spares: Str = "") -> Frozen<Crate> {
-  Frozen.of(Crate.read("id,model,broken\n" + rows.join("\n"), workshop_with(spares)))
+  Frozen.of(crate_in("id,model,broken\n" + rows.join("\n"), workshop_with(spares)))
 }
 
 pub fn keeping(take crate: Frozen<Crate>, ids: [Text]) -> Frozen<Crate> {

@@ -1,5 +1,5 @@
 import ./crate { Crate }
-import ./fixtures { catalog, crate_of, one_spare_screen, sell, strip, workshop_json }
+import ./fixtures { catalog, crate_in, crate_of, one_spare_screen, sell, strip, workshop_json }
 import ./workshop { Workshop }
 
 fn rows_left(crate: Frozen<Crate>, take fates: List<Fate>) -> List<Text> {
@@ -35,7 +35,7 @@ test "a part that's destroyed in a donor takes no other with it" {
   spares = one_spare_screen + `, {"model": "Mini", "part": "battery", "price": 1}`
   source =
     workshop_json(spares).replace(`"fit_minutes": 7`, `"fit_minutes": 7, "destroys": ["battery"]`)
-  crate = Crate.read("id,model,broken\na,Mini,\nb,Mini,board", Workshop.read(source, catalog()))
+  crate = crate_in("id,model,broken\na,Mini,\nb,Mini,board", Workshop.read(source, catalog()))
   repair = sell([("screen", :spare(0)), ("battery", :spare(1)), ("board", :donor(0))])
   expect rows_left(Frozen.of(crate), [strip([("board", 1)]), repair]) == ["a,Mini,battery+board"]
 }

@@ -4,8 +4,9 @@ import glue
 import io
 import system
 import ./choice { Choice }
-import ./crate { Crate, CrateFile }
+import ./crate { Crate }
 import ./crate_csv { csv_of }
+import ./crate_reader { CrateReader }
 import ./kept_phones { mark_kept }
 import ./leftovers { leftovers }
 import ./legacy { Legacy }
@@ -39,12 +40,15 @@ Options is cli.Cli {
   rest as "--rest FILE"
 }
 
-fn read_crate_file(file: cli.File, workshop: Workshop) -> CrateFile {
-  crate = Crate.read(io.read_text(file.path()), workshop) catch Mistake(e) {
-    fail Mistake { message: "{file}: {e.message}" }
+fn read_crate(files: [cli.File], take workshop: Workshop) -> Crate {
+  var reader = CrateReader(workshop)
+  for file in files {
+    reader.add_file("{file}", io.read_text(file.path())) catch Mistake(e) {
+      fail Mistake { message: "{file}: {e.message}" }
+    }
   }
 
-  CrateFile { name: "{file}", phones: crate.phones }
+  reader.finish()
 }
 
 data Planned { choice: Choice, text: Text }
@@ -73,7 +77,7 @@ fn plan_crate(options: Options) -> Planned {
     fail Mistake { message: "{options.workshop}: {e.message}" }
   }
 
-  var crate = Crate.join(options.crates.map(file => read_crate_file(file, workshop)), workshop)
+  var crate = read_crate(options.crates, workshop)
   mark_kept(edit crate, options.keep)
   old_repairs = Legacy.choose_donors(old_plan.handsets(crate))
   limits = Limits { minutes: options.minutes, cash: options.cash }

@@ -1,8 +1,8 @@
 // Crates' files as people fill them in, each with the phones that it's meant to list.
 import csv
 import random { Rng }
-import ./crate { Crate, Phone }
-import ./fixtures { workshop_with }
+import ./crate { Phone }
+import ./fixtures { crate_in, workshop_with }
 
 // The header is row 0. Each cell is as it's typed, with any quotes.
 pub data Sheet {
@@ -15,7 +15,7 @@ pub data Sheet {
 
 pub fn Sheet.read(self) -> List<Phone> {
   text = @start + @rows.map(row => row.join("{Char(@separator)}")).join(@ending)
-  Crate.read(text, workshop_with()).phones
+  crate_in(text).phones
 }
 
 // The line on which a row starts.

@@ -1,5 +1,5 @@
 import ./draft { Draft }
-import ./fixtures { catalog, crate_of, one_spare_screen, workshop_json }
+import ./fixtures { catalog, crate_in, crate_of, one_spare_screen, workshop_json }
 import ./workshop { Workshop }
 
 // The old plan here shelves everything.
@@ -61,7 +61,7 @@ test "an id can't forge a line of instructions" {
 test "a destroyed part is named once, though the workshop file lists it twice" {
   source = workshop_json(one_spare_screen).replace(`["screen"]`, `["screen", "screen"]`)
   rows = "id,model,broken\na,Mini,board\nb,Maxi,battery"
-  crate = Frozen.of(Crate.read(rows, Workshop.read(source, catalog())))
+  crate = Frozen.of(crate_in(rows, Workshop.read(source, catalog())))
   expect report(choice.choose(Draft(crate), 2_000), [])
     .contains("take the battery for b, at the cost of the screen\n")
 }

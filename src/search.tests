@@ -1,7 +1,7 @@
 import ./accounts { Accounts }
 import ./crate { Phone }
 import ./exhaustive { best_profit_in_grosze }
-import ./fixtures { crate_of, keeping, limits_of, one_spare_screen, sell, strip }
+import ./fixtures { crate_in, crate_of, keeping, limits_of, one_spare_screen, sell, strip }
 import ./legacy { Legacy }
 import ./limits { Limits }
 import ./plan { Fate }
@@ -115,7 +115,7 @@ test "it finds best plans that hardly fit in the time" {
   )
 
   workshop = Workshop.read(example_workshop, Legacy.catalog())
-  crate = Frozen.of(Crate.read("id,model,broken\n" + rows.replace(";", "\n"), workshop))
+  crate = Frozen.of(crate_in("id,model,broken\n" + rows.replace(";", "\n"), workshop))
   expect_best_plan(crate, limits_of(minutes: minutes), 100_000)
 }
 
