@@ -41,7 +41,13 @@ fn Columns.row_of(self, cells: [Text], line: Size) -> Row {
 
 const padding = ascii_set(" \t")
 
+// For what's read. It only removes the padding of a file that's typed as `a, b, c`, so that a name
+// has to match exactly, and an id is printed and saved with whatever else it has.
 fn unpadded(cell: Str) -> Str { cell.trim_chars(padding) }
+
+// For what's refused. It removes any white space, so that a no-break space or a line break can't
+// hide a second column or a swallowed row.
+fn without_any_space(cell: Str) -> Str { unicode.trim(cell) }
 
 const separators: List<csv.Separator> = [',', ';', '\t', '|']
 
@@ -90,7 +96,7 @@ pub fn rows_of(text: Str, workshop: Workshop) -> List<Row> {
 // An extra column may share its heading with another, but one that's needed may not.
 fn refuse_second_columns(header: [Text]) {
   for name in needed_headings {
-    if header.count(heading => unicode.trim(heading).lower_ascii() == name) > 1 {
+    if header.count(heading => without_any_space(heading).lower_ascii() == name) > 1 {
       fail Mistake { message: "two columns are named {name}" }
     }
   }
@@ -124,7 +130,7 @@ fn refuse_swallowed_rows(
 
 fn looks_like_row(line: Str, separator: csv.Separator, workshop: Workshop) -> Bool {
   line.has(separator)
-    and line.split(separator).any(piece => workshop.models.has(unicode.trim(piece)))
+    and line.split(separator).any(piece => workshop.models.has(without_any_space(piece)))
 }
 
 // Writes a crate's file. A program reads it back, so no id is altered to suit a spreadsheet.

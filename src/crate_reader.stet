@@ -56,6 +56,8 @@ fn phone_of(row: Row, workshop: Workshop) -> Phone {
 
   var broken = List<Text>()
   for piece in row.broken.split('+') {
+    // Unlike a whole cell, a part also loses line breaks, so a cell may list one on each line. It
+    // keeps a no-break space, and is then refused like any other name that doesn't match.
     part = piece.trim()
     if part.is_empty() { continue }
     if not model.parts.has(part) {
