@@ -83,7 +83,7 @@ fn plan_crate(options: Options) -> Planned {
   limits = Limits { minutes: options.minutes, cash: options.cash }
   replayed = OldPlan.replay(Frozen.of(crate), old_repairs, limits)
   plans = choice.choose(replayed.draft, options.rounds)
-  Planned { text: report.report(plans, replayed.dropped, replayed.over_limit), choice: plans }
+  Planned { text: report.report(plans, replayed), choice: plans }
 }
 
 fn complain(exit_code: u8, message: Str) -> u8 {

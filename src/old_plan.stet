@@ -8,12 +8,16 @@ import ./limits { Limits }
 import ./open_donors { OpenDonors }
 import ./plan { Source }
 
-pub data OldPlan {
-  draft: Draft,
-  dropped: List<Text>,  // The ids of the phones whose repairs can't be finished for lack of a part.
-  // Those of the other dropped repairs, which had an attempt undone for a limit.
-  over_limit: List<Text>,
-}
+// One of the old module's repairs, with each phone as its position in the crate.
+data Request { phone: Size, donors: Map<Text, Size> }
+
+// Why an attempt at a repair is undone.
+pub type Lack = part | time_or_cash
+
+// A request that isn't finished. It lacks time or cash if any of its attempts did.
+data Dropped { request: Request, lack: Lack }
+
+pub type OldPlan { pub readonly draft: Draft, dropped: List<Dropped> }
 
 pub data UnknownPhone { id: Text }
 
@@ -21,15 +25,6 @@ pub data UnknownPhone { id: Text }
 pub fn handsets(crate: Crate) -> List<Handset> {
   crate.phones.map(phone => Handset { id: phone.id, model: phone.model.name, broken: phone.broken })
 }
-
-// An old repair, with each phone as its position in the crate.
-data Repair { phone: Size, donors: Map<Text, Size> }
-
-// How an attempt at a repair ends. Unless it's finished, the draft is left as it was.
-type Outcome = finished | lacks_part | over_limit
-
-// A repair that its first try didn't finish.
-data Dropped { repair: Repair, was_over_limit: Bool }
 
 // Makes the repairs in order, and then gives those that were dropped a second try. A repair that
 // stays dropped costs nothing.
@@ -41,27 +36,20 @@ pub fn OldPlan.replay(
   claim if succeeds { identical(result.draft.crate, crate) }
 
   var draft = Draft(crate, limits), dropped = List<Dropped>()
-  for repair in located(crate, repairs) {
-    outcome = first_try(edit draft, repair)
-    if outcome is not :finished {
-      dropped.push(Dropped { repair, was_over_limit: outcome is :over_limit })
-    }
+  for request in located(crate, repairs) {
+    if first_try(edit draft, request) is some(lack) { dropped.push(Dropped { request, lack }) }
   }
 
-  finished = second_tries(edit draft, edit dropped)
-  dropped.retain(each => not finished.has(each.repair.phone))
-  OldPlan {
-    draft,
-    dropped: ids_of(crate, dropped.filter(each => not each.was_over_limit)),
-    over_limit: ids_of(crate, dropped.filter(each => each.was_over_limit)),
-  }
+  second_tries(edit draft, edit dropped)
+  OldPlan { draft, dropped }
 }
 
-fn ids_of(crate: Crate, dropped: [Dropped]) -> List<Text> {
-  dropped.map(each => crate.phones[each.repair.phone].id)
+// The ids of the phones whose repairs stay dropped for this reason, in the old module's order.
+pub fn OldPlan.left_out_for(self, lack: Lack) -> List<Text> {
+  @dropped.filter(each => each.lack == lack).map(each => @draft.crate.phones[each.request.phone].id)
 }
 
-fn located(crate: Crate, repairs: [OldRepair]) -> List<Repair> {
+fn located(crate: Crate, repairs: [OldRepair]) -> List<Request> {
   var positions = Map<Text, Size>()
   for at, phone in crate.phones { positions[phone.id] = at }
 
@@ -71,70 +59,71 @@ fn located(crate: Crate, repairs: [OldRepair]) -> List<Repair> {
       donors[part] = positions.get(id) else fail UnknownPhone { id }
     }
 
-    Repair { phone: positions.get(repair.id) else fail UnknownPhone { id: repair.id }, donors }
+    Request { phone: positions.get(repair.id) else fail UnknownPhone { id: repair.id }, donors }
   })
 }
 
 // The parts are found as if there were no limits, and only the whole repair is held to them.
+// Returns none if the repair is finished. Otherwise the draft is left as it was.
 fn attempt(
   edit draft: Draft,
   phone: Size,
   order: Order,
   choose: fn(Draft, Need) -> Source?,
-) -> Outcome {
+) -> Lack? {
   claim draft.keeps_repairs_of(old draft)
 
-  if not draft.repair(phone, choose, order) { return :lacks_part }
-  if draft.is_within_limits() { return :finished }
+  if not draft.repair(phone, choose, order) { return :part }
+  if draft.is_within_limits() { return none }
   _ = draft.cancel(phone)
-  :over_limit
+  :time_or_cash
 }
 
 // A part that its named donor can't give is bought.
-fn first_try(edit draft: Draft, repair: Repair) -> Outcome {
-  attempt(edit draft, repair.phone, :outside_in, (now, need) => {
-    named_donor(now, need, repair) else now.cheapest_spare(need)
+fn first_try(edit draft: Draft, request: Request) -> Lack? {
+  attempt(edit draft, request.phone, :outside_in, (now, need) => {
+    named_donor(now, need, request) else now.cheapest_spare(need)
   })
 }
 
-// Returns the phones that are finished, and marks each repair that a limit stops.
-fn second_tries(edit draft: Draft, edit dropped: List<Dropped>) -> Set<Size> {
+// Leaves in `dropped` just the requests whose phones no second try finishes.
+fn second_tries(edit draft: Draft, edit dropped: List<Dropped>) {
   claim draft.keeps_repairs_of(old draft)
 
   var open = OpenDonors(draft), finished = Set<Size>()
   for edit each in dropped {
     for order in [Order.outside_in, Order.inside_out] {
-      outcome = second_try(edit draft, each.repair, open, order)
-      if outcome is :over_limit { each.was_over_limit = true }
-      if outcome is :finished {
-        finished.add(each.repair.phone)
-        for donor in draft.donors(each.repair.phone) { open.file(draft, donor) }
+      lack = second_try(edit draft, each.request, open, order)
+      if lack is some(:time_or_cash) { each.lack = :time_or_cash }
+      if lack is none {
+        finished.add(each.request.phone)
+        for donor in draft.donors(each.request.phone) { open.file(draft, donor) }
         break
       }
     }
   }
 
-  finished
+  dropped.retain(each => not finished.has(each.request.phone))
 }
 
-fn second_try(edit draft: Draft, repair: Repair, open: OpenDonors, order: Order) -> Outcome {
-  attempt(edit draft, repair.phone, order, (now, need) => {
-    named_donor(now, need, repair)
-      else open_donor(now, need, repair, open)
+fn second_try(edit draft: Draft, request: Request, open: OpenDonors, order: Order) -> Lack? {
+  attempt(edit draft, request.phone, order, (now, need) => {
+    named_donor(now, need, request)
+      else open_donor(now, need, request, open)
       else now.cheapest_spare(need)
   })
 }
 
-fn named_donor(draft: Draft, need: Need, repair: Repair) -> Source? {
-  donor = try repair.donors.get(draft.part_name(need))
+fn named_donor(draft: Draft, need: Need, request: Request) -> Source? {
+  donor = try request.donors.get(draft.part_name(need))
   if draft.can_give(donor, need) { :donor(donor) } else { none }
 }
 
-// A donor that this attempt has opened isn't filed yet, but it's one of those that the repair
+// A donor that this attempt has opened isn't filed yet, but it's one of those that the request
 // names.
-fn open_donor(draft: Draft, need: Need, repair: Repair, open: OpenDonors) -> Source? {
-  var able =
-    repair.donors.values().filter(donor => draft.is_stripped(donor) and draft.can_give(donor, need))
+fn open_donor(draft: Draft, need: Need, request: Request, open: OpenDonors) -> Source? {
+  var able = request.donors.values()
+    .filter(donor => draft.is_stripped(donor) and draft.can_give(donor, need))
   if open.first_for(draft, need) is some(donor) { able.push(donor) }
   :donor(try able.min())
 }

@@ -13,7 +13,7 @@ test "a plan that can be carried out is left as it is, though a spare would pay 
     OldPlan.replay(crate, [repair("b", "screen", "a"), OldRepair { id: "c", donors: Map() }])
   expect replayed.draft.plan().fates
     == [strip([("screen", 1)]), sell([("screen", :donor(0))]), sell([])]
-  expect replayed.dropped.is_empty()
+  expect replayed.left_out_for(:part).is_empty()
 }
 
 test "a part that the repair destroys is bought" {
@@ -25,13 +25,13 @@ test "a part that the repair destroys is bought" {
 test "with no spare, that repair is dropped and its donor is left whole" {
   crate = crate_of(["a,Mini,board", "b,Mini,battery"])
   replayed = OldPlan.replay(crate, [repair("b", "battery", "a")])
-  expect replayed.draft.plan().fates == [:shelve, :shelve] and replayed.dropped == ["b"]
+  expect replayed.draft.plan().fates == [:shelve, :shelve] and replayed.left_out_for(:part) == ["b"]
 }
 
 test "a part that's promised twice goes to the first repair" {
   crate = crate_of(["a,Mini,board", "b,Mini,screen", "c,Mini,screen"])
-  expect OldPlan.replay(crate, [repair("c", "screen", "a"), repair("b", "screen", "a")]).dropped
-    == ["b"]
+  replayed = OldPlan.replay(crate, [repair("c", "screen", "a"), repair("b", "screen", "a")])
+  expect replayed.left_out_for(:part) == ["b"]
 }
 
 // Reaching a's battery destroys its screen. The order in which they're asked for doesn't matter.
@@ -50,7 +50,7 @@ test "when one repair asks a donor for parts that clash, it gets the outer and b
 test "if only the outer part is on sale, that repair is dropped and the next can use its donor" {
   crate = crate_of(["a,Mini,board", "b,Mini,battery+screen", "c,Mini,battery"], one_spare_screen)
   replayed = OldPlan.replay(crate, [asks_for_both(), repair("c", "battery", "a")])
-  expect replayed.dropped == ["b"]
+  expect replayed.left_out_for(:part) == ["b"]
   expect replayed.draft.plan().fates
     == [strip([("battery", 2)]), :shelve, sell([("screen", :spare(0)), ("battery", :donor(0))])]
 }
@@ -78,7 +78,7 @@ test "a second try takes from the open donor that's first in the crate, not the 
 
   replayed =
     OldPlan.replay(crate, [bare_repair("f"), repair("d", "board", "c"), repair("e", "board", "b")])
-  expect replayed.dropped.is_empty()
+  expect replayed.left_out_for(:part).is_empty()
   expect replayed.draft.plan().fates[0] == :shelve
   expect replayed.draft.plan().fates[5] == sell([("screen", :donor(1))])
 }
@@ -93,22 +93,23 @@ test "a donor that this attempt opened takes its place in the crate's order too"
 test "a second try only opens a phone for a part that it's named for" {
   crate = crate_of(["a,Mini,battery", "b,Mini,screen+board"])
   replayed = OldPlan.replay(crate, [repair("b", "board", "a")])
-  expect replayed.dropped.is_empty()  // From the inside out, the board opens a.
+  expect replayed.left_out_for(:part).is_empty()  // From the inside out, the board opens a.
 
-  expect OldPlan.replay(crate, [repair("b", "battery", "a")]).dropped == ["b"]
+  expect OldPlan.replay(crate, [repair("b", "battery", "a")]).left_out_for(:part) == ["b"]
 }
 
 test "a dropped phone that's been stripped gets no second try, and stays left out" {
   crate = crate_of(["a,Mini,battery", "b,Mini,screen", "c,Mini,board", "d,Mini,board"])
   replayed =
     OldPlan.replay(crate, [bare_repair("b"), repair("c", "board", "b"), repair("d", "board", "a")])
-  expect replayed.dropped == ["b"] and replayed.draft.plan().fates[1] == strip([("board", 2)])
+  expect replayed.left_out_for(:part) == ["b"]
+    and replayed.draft.plan().fates[1] == strip([("board", 2)])
 }
 
 test "a phone that a second try finishes isn't left out, though it was dropped twice" {
   crate = crate_of(["a,Mini,battery", "b,Mini,screen", "c,Mini,board"])
   repairs = [bare_repair("b"), bare_repair("b"), repair("c", "board", "a")]
-  expect OldPlan.replay(crate, repairs).dropped.is_empty()
+  expect OldPlan.replay(crate, repairs).left_out_for(:part).is_empty()
 }
 
 test "a repair that would exceed a limit is undone, and a later one may reach it exactly" {
@@ -117,20 +118,20 @@ test "a repair that would exceed a limit is undone, and a later one may reach it
   replayed = OldPlan.replay(crate, repairs, limits_of(minutes: 24))
   expect replayed.draft.plan().fates
     == [strip([("screen", 2)]), :shelve, sell([("screen", :donor(0))])]
-  expect replayed.dropped.is_empty() and replayed.over_limit == ["b"]
+  expect replayed.left_out_for(:part).is_empty() and replayed.left_out_for(:time_or_cash) == ["b"]
 }
 
 test "an attempt doesn't look for other parts to stay within a limit" {
   // With the spare, it would take 18 minutes.
   crate = crate_of(["a,Mini,board", "b,Mini,screen"], one_spare_screen)
-  expect OldPlan.replay(crate, [repair("b", "screen", "a")], limits_of(minutes: 23)).over_limit
-    == ["b"]
+  replayed = OldPlan.replay(crate, [repair("b", "screen", "a")], limits_of(minutes: 23))
+  expect replayed.left_out_for(:time_or_cash) == ["b"]
 }
 
 test "a repair that lacks a part isn't put down to a limit" {
   crate = crate_of(["a,Mini,board", "b,Mini,battery"])
   replayed = OldPlan.replay(crate, [repair("b", "battery", "a")], limits_of(minutes: 0, cash: 0))
-  expect replayed.dropped == ["b"] and replayed.over_limit.is_empty()
+  expect replayed.left_out_for(:part) == ["b"] and replayed.left_out_for(:time_or_cash).is_empty()
 }
 
 test "a second try goes on from the inside out when the outside in costs too much" {
@@ -138,20 +139,20 @@ test "a second try goes on from the inside out when the outside in costs too muc
   crate = crate_of(["a,Mini,board", "b,Mini,battery+screen"], spares)
   replayed = OldPlan.replay(crate, [asks_for_both()], limits_of(cash: 40.50))
   expect replayed.draft.plan().fates[1] == sell([("screen", :spare(0)), ("battery", :donor(0))])
-  expect replayed.over_limit.is_empty()
+  expect replayed.left_out_for(:time_or_cash).is_empty()
 }
 
 test "one attempt that's undone for a limit decides the list, though the others lack a part" {
   // Only the last attempt finds every part.
   crate = crate_of(["a,Mini,board", "b,Mini,battery+screen"], one_spare_screen)
   last = OldPlan.replay(crate, [asks_for_both()], limits_of(cash: 40.49))
-  expect last.dropped.is_empty() and last.over_limit == ["b"]
+  expect last.left_out_for(:part).is_empty() and last.left_out_for(:time_or_cash) == ["b"]
 
   // Only the first does, since c then takes the donor's screen.
   others = crate_of(["a,Mini,battery", "b,Mini,screen+board", "c,Mini,screen"])
   both = OldRepair { id: "b", donors: Map.of_pairs([("screen", "a"), ("board", "a")]) }
   first = OldPlan.replay(others, [both, repair("c", "screen", "a")], limits_of(minutes: 30))
-  expect first.dropped.is_empty() and first.over_limit == ["b"]
+  expect first.left_out_for(:part).is_empty() and first.left_out_for(:time_or_cash) == ["b"]
 }
 
 test "a part that's asked of a kept phone is bought, or else the repair is dropped" {
@@ -161,7 +162,7 @@ test "a part that's asked of a kept phone is bought, or else the repair is dropp
   expect bought.draft.plan().fates == [:shelve, sell([("screen", :spare(0))])]
 
   lacking = OldPlan.replay(keeping(crate_of(rows), ["a"]), repairs)
-  expect lacking.draft.plan().fates == [:shelve, :shelve] and lacking.dropped == ["b"]
+  expect lacking.draft.plan().fates == [:shelve, :shelve] and lacking.left_out_for(:part) == ["b"]
 }
 
 test "a second try finds that part in an open donor" {
@@ -196,8 +197,11 @@ test "whatever the old module answers, the replay makes and drops what a plain o
   limits = each(Limits {}, random_limits(seed, crate.phones.size))
 
   replayed = OldPlan.replay(crate, repairs, limits)
-  expect (replayed.draft.plan().fates, replayed.dropped, replayed.over_limit)
-    == plain_replay(crate, repairs, limits)
+  expect (
+    replayed.draft.plan().fates,
+    replayed.left_out_for(:part),
+    replayed.left_out_for(:time_or_cash),
+  ) == plain_replay(crate, repairs, limits)
 }
 
 test "second tries change no finished repair, and open no phone that wasn't named" {

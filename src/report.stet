@@ -4,21 +4,27 @@ import unicode
 import ./accounts { bench_minutes }
 import ./choice { Choice, CostedPlan }
 import ./crate { Crate, Phone }
+import ./old_plan { Lack, OldPlan }
 import ./plan { Plan, Source, times_bought }
 
-// The ids are those of the old plan's dropped repairs, as OldPlan has them.
-pub fn report(choice: Choice, dropped: [Text], over_limit: [Text] = []) -> Text {
+pub fn report(choice: Choice, replayed: OldPlan) -> Text {
   var sections = instructions(choice.chosen.plan)
   usage = use_of_limits(choice)
   if not usage.is_empty() { sections.push(section("LIMITS", usage)) }
   sections.push(comparison(choice))
-  sections.append(left_out("A PART", dropped) + left_out("TIME OR CASH", over_limit))
+  sections.append(left_out(replayed, :part) + left_out(replayed, :time_or_cash))
   sections.join("\n")
 }
 
-fn left_out(lacking: Str, ids: [Text]) -> List<Text> {
+fn left_out(replayed: OldPlan, lack: Lack) -> List<Text> {
+  ids = replayed.left_out_for(lack)
   if ids.is_empty() { return [] }
-  [section("LEFT OUT OF THE OLD PLAN, FOR LACK OF {lacking}", [ids.join(", ")])]
+  [section("LEFT OUT OF THE OLD PLAN, FOR LACK OF {wording(lack)}", [ids.join(", ")])]
+}
+
+table wording(lack: Lack) -> Str {
+  :part         => "A PART"
+  :time_or_cash => "TIME OR CASH"
 }
 
 fn section(title: Str, lines: [Text]) -> Text {

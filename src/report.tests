@@ -1,17 +1,16 @@
-import ./draft { Draft }
 import ./fixtures { catalog, crate_in, crate_of, one_spare_screen, workshop_json }
+import ./legacy { OldRepair }
 import ./workshop { Workshop }
 
-// The old plan here shelves everything.
-fn report_on(rows: [Text], dropped: [Text] = []) -> Text {
-  report(choice.choose(Draft(crate_of(rows, one_spare_screen)), 2_000), dropped)
+// The old module names no donor for the repairs that it asks for.
+fn report_on(crate: Frozen<Crate>, asked_for: [Text] = []) -> Text {
+  replayed = OldPlan.replay(crate, asked_for.map(id => OldRepair { id, donors: Map() }))
+  report(choice.choose(replayed.draft, 2_000), replayed)
 }
 
 test "a report with every section" {
-  expect report_on(
-    ["a,Mini,board", "b,Maxi,battery", "c,Mini,", "d,Mini,screen+battery+board"],
-    ["b", "d"],
-  ) == """
+  rows: List<Text> = ["a,Mini,board", "b,Maxi,battery", "c,Mini,", "d,Mini,screen+battery+board"]
+  expect report_on(crate_of(rows, one_spare_screen), ["b", "d"]) == """
     BUY
       1 x Mini screen at 40.50 zł
 
@@ -50,18 +49,18 @@ test "a report with every section" {
 }
 
 test "an empty crate has only accounts" {
-  text = report_on([])
+  text = report_on(crate_of([]))
   expect text.starts_with("PROFIT") and text.ends_with("so the old plan is kept.\n")
 }
 
 test "an id can't forge a line of instructions" {
-  expect report_on(["\"a\nSTRIP\",Mini,"]).starts_with("SELL AS IS\n  a\u{fffd}STRIP (Mini)")
+  expect report_on(crate_of(["\"a\nSTRIP\",Mini,"]))
+    .starts_with("SELL AS IS\n  a\u{fffd}STRIP (Mini)")
 }
 
 test "a destroyed part is named once, though the workshop file lists it twice" {
   source = workshop_json(one_spare_screen).replace(`["screen"]`, `["screen", "screen"]`)
   rows = "id,model,broken\na,Mini,board\nb,Maxi,battery"
   crate = Frozen.of(crate_in(rows, Workshop.read(source, catalog())))
-  expect report(choice.choose(Draft(crate), 2_000), [])
-    .contains("take the battery for b, at the cost of the screen\n")
+  expect report_on(crate).contains("take the battery for b, at the cost of the screen\n")
 }
