@@ -3,6 +3,7 @@
 import ./accounts { repair_minutes }
 import ./crate { Crate, Phone }
 import ./limits { Cost, Limits }
+import ./lists { positions_where }
 import ./plan { Fate, Plan, Source }
 import ./workshop { Model, Workshop, Zloty }
 
@@ -38,15 +39,6 @@ fn slots_of(model: Model, workshop: Workshop) -> List<Slot> {
       spare => spare.part == name and model.is_fitted_by(name, spare.model),
     ).sorted_by(at => spares[at].price),
   })
-}
-
-pub fn positions_where<T>(items: [T], is_wanted: fn(T) -> Bool) -> List<Size> {
-  var positions = List<Size>()
-  for at, item in items {
-    if is_wanted(item) { positions.push(at) }
-  }
-
-  positions
 }
 
 data Gift { slot: Size, receiver: Size }

@@ -3,11 +3,12 @@
 // is kept that exceeds a limit, so the draft is within its limits after every round.
 import random { Rng }
 import ./crate { Crate }
-import ./draft { Draft, Need, positions_where, worth_of }
+import ./draft { Draft, Need, worth_of }
 import ./limits { Cost }
 import ./plan { Source }
 import ./rationing { Premiums, Rationing, Tactics }
 import ./workshop { Model }
+import ./lists { positions_where }
 
 const seed = 1        // It's fixed, so that the same files always give the same plan.
 const max_drawn = 12  // How many phones a round starts from.
