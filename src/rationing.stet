@@ -13,7 +13,11 @@ const premium_step = 0.02   // How quickly it moves.
 const least_premium = 0.01  // It rises from here, which is far too little to matter.
 const max_rivals = 2        // How many repairs from anywhere in the crate a round may add.
 const filling_share = 0.2   // The share of the rounds, at the end, that use up what's left over.
-const few_repairs = 8.0     // With this many repairs in the draft, half of the rounds are bold.
+
+// Under tight limits, some rounds are bold. They take more detours, and put up with a larger loss.
+const few_repairs = 8.0  // With this many repairs in the draft, half of the rounds are bold.
+const bold_detour_chance = 0.4
+const bold_heat = 20.0
 
 // Each is a Worth, though it needn't be whole.
 pub data Premiums { per_minute: F64 = 0.0, per_grosz: F64 = 0.0 }
@@ -27,11 +31,20 @@ fn Premiums.scaled(self, for_minutes: F64, for_cash: F64) -> Premiums {
 }
 
 // How one round goes about its work.
-pub data Tactics {
-  on_parts: Premiums = Premiums {},    // For choosing where a part comes from.
-  on_repairs: Premiums = Premiums {},  // For deciding whether a repair pays.
-  on_round: Premiums = Premiums {},    // For judging the whole round.
-  is_bold: Bool = false,               // It takes more detours, and puts up with a larger loss.
+pub type Tactics {
+  pub readonly on_parts: Premiums = Premiums {},    // For choosing where a part comes from.
+  pub readonly on_repairs: Premiums = Premiums {},  // For deciding whether a repair pays.
+  pub readonly on_round: Premiums = Premiums {},    // For judging the whole round.
+  is_bold: Bool = false,
+}
+
+pub fn Tactics.detour_chance(self, usual: F64) -> F64 {
+  if @is_bold { bold_detour_chance } else { usual }
+}
+
+// How many times as much as usual the round may lose.
+pub fn Tactics.heat(self) -> F64 {
+  if @is_bold { bold_heat } else { 1.0 }
 }
 
 pub type Rationing {

@@ -19,10 +19,6 @@ const detour_chance = 0.08
 // The loss that the first rounds typically put up with, as a share of a phone's price.
 const first_temperature = 0.02
 
-// Under tight limits, some rounds are bold. Rationing says which.
-const bold_detour_chance = 0.4
-const bold_heat = 20.0  // How many times as much a bold round may lose.
-
 // Returns the best draft at any checkpoint, or the one that it's given if none is better. Either
 // way, its waste is cut.
 pub fn improve(take draft: Draft, rounds: Size) -> Draft {
@@ -40,8 +36,7 @@ pub fn improve(take draft: Draft, rounds: Size) -> Draft {
     rivals = rationing.rivals(edit rng)
     tactics = rationing.tactics(F64(rounds - round) / F64(rounds), edit rng)
 
-    heat = if tactics.is_bold { bold_heat } else { 1.0 }
-    temperature = heat * first_temperature * F64(rounds - round) / F64(rounds)
+    temperature = tactics.heat() * first_temperature * F64(rounds - round) / F64(rounds)
     allowed_loss = F64(worth_of(model.price)) * temperature * -(1.0 - rng.float()).ln()
     replan(edit draft, drawn + rivals, allowed_loss, tactics, edit rationing, edit rng)
 
@@ -203,7 +198,7 @@ fn try_repair(
 }
 
 fn is_detour(tactics: Tactics, edit rng: Rng) -> Bool {
-  rng.chance(if tactics.is_bold { bold_detour_chance } else { detour_chance })
+  rng.chance(tactics.detour_chance(usual: detour_chance))
 }
 
 // Returns the cheapest source, apart from detours.
