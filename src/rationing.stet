@@ -5,6 +5,7 @@
 // None of this starts before a limit first refuses a repair. So with no limit, or one that's never
 // reached, the search draws the same random numbers and finds the same plan.
 import random { Rng }
+import ./cooling { Countdown }
 import ./draft { Draft }
 import ./limits { Cost }
 
@@ -64,7 +65,7 @@ pub fn Rationing.rivals(self, edit rng: Rng) -> List<Size> {
   List.filled_by(rng.between(0, max_rivals), _ => repaired.key_at(rng.below(repaired.size)))
 }
 
-pub fn Rationing.tactics(self, rounds_left_share: F64, edit rng: Rng) -> Tactics {
+pub fn Rationing.tactics(self, countdown: Countdown, edit rng: Rng) -> Tactics {
   repaired = @repaired else return Tactics {}
 
   // No single premium leads to every good plan, so each round tries its own.
@@ -79,7 +80,7 @@ pub fn Rationing.tactics(self, rounds_left_share: F64, edit rng: Rng) -> Tactics
   }
 
   // Time and cash that are saved earn nothing in the end.
-  weight = min(1.0, rounds_left_share / filling_share)
+  weight = min(1.0, countdown.fade(1.0) / filling_share)
   Tactics { on_parts, on_repairs, on_round: @learned.scaled(weight, weight), is_bold }
 }
 

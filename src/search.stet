@@ -2,8 +2,9 @@
 // phones and plans them again, so it takes about the same time in a crate of any size. No repair
 // is kept that exceeds a limit, so the draft is within its limits after every round.
 import random { Rng }
+import ./cooling { Countdown, draw_allowed_loss }
 import ./crate { Crate }
-import ./draft { Draft, Need, worth_of }
+import ./draft { Draft, Need }
 import ./limits { Cost }
 import ./plan { Source }
 import ./rationing { Premiums, Rationing, Tactics }
@@ -15,9 +16,6 @@ const max_drawn = 12  // How many phones a round starts from.
 
 // How often the search passes over the obvious choice, since that may not be best for the crate.
 const detour_chance = 0.08
-
-// The loss that the first rounds typically put up with, as a share of a phone's price.
-const first_temperature = 0.02
 
 // Returns the best draft at any checkpoint, or the one that it's given if none is better. Either
 // way, its waste is cut.
@@ -34,10 +32,9 @@ pub fn improve(take draft: Draft, rounds: Size) -> Draft {
     family = relatives[model.name]
     drawn = List.filled_by(rng.between(1, max_drawn), _ => family[rng.below(family.size)])
     rivals = rationing.rivals(edit rng)
-    tactics = rationing.tactics(F64(rounds - round) / F64(rounds), edit rng)
-
-    temperature = tactics.heat() * first_temperature * F64(rounds - round) / F64(rounds)
-    allowed_loss = F64(worth_of(model.price)) * temperature * -(1.0 - rng.float()).ln()
+    countdown = Countdown { left: rounds - round, rounds }
+    tactics = rationing.tactics(countdown, edit rng)
+    allowed_loss = draw_allowed_loss(model.price, tactics.heat(), countdown, edit rng)
     replan(edit draft, drawn + rivals, allowed_loss, tactics, edit rationing, edit rng)
 
     // A copy takes time for each phone, so a large crate is copied less often.
