@@ -6,10 +6,10 @@ import ./cooling { Countdown, draw_allowed_loss }
 import ./crate { Crate }
 import ./draft { Draft, Need }
 import ./limits { Cost }
+import ./lists { positions_where }
 import ./plan { Source }
 import ./rationing { Premiums, Rationing, Tactics }
 import ./workshop { Model }
-import ./lists { positions_where }
 
 const seed = 1        // It's fixed, so that the same files always give the same plan.
 const max_drawn = 12  // How many phones a round starts from.
@@ -22,27 +22,147 @@ const detour_chance = 0.08
 pub fn improve(take draft: Draft, rounds: Size) -> Draft {
   claim terminates
 
-  crate = copy draft.crate
-  if crate.phones.is_empty() { return draft }
+  size = draft.crate.phones.size
+  if size == 0 { return draft }
 
-  relatives = relatives_by_model(crate)
-  var rng = random.new(seed), best = without_waste(draft), rationing = Rationing()
-  for round in 1..=rounds {
-    model = crate.phones[rng.below(crate.phones.size)].model
-    family = relatives[model.name]
-    drawn = List.filled_by(rng.between(1, max_drawn), _ => family[rng.below(family.size)])
-    rivals = rationing.rivals(edit rng)
-    countdown = Countdown { left: rounds - round, rounds }
-    tactics = rationing.tactics(countdown, edit rng)
-    allowed_loss = draw_allowed_loss(model.price, tactics.heat(), countdown, edit rng)
-    replan(edit draft, drawn + rivals, allowed_loss, tactics, edit rationing, edit rng)
+  var best = without_waste(draft), search = Search(draft)
+  for number in 1..=rounds {
+    round = search.draw_round(Countdown { left: rounds - number, rounds })
+    search.replan(round)
 
     // A copy takes time for each phone, so a large crate is copied less often.
-    is_checkpoint = round % crate.phones.size == 0 or round == rounds
-    if is_checkpoint and draft.profit > best.profit { best = draft }
+    is_checkpoint = number % size == 0 or number == rounds
+    if is_checkpoint and search.draft.profit > best.profit { best = search.draft }
   }
 
   without_waste(best)
+}
+
+// What lasts from one round to the next.
+type Search { draft: Draft, relatives: Map<Text, List<Size>>, rationing: Rationing, rng: Rng }
+
+fn Search.new(take draft: Draft) -> Search {
+  Search {
+    relatives: relatives_by_model(draft.crate),
+    draft,
+    rationing: Rationing(),
+    rng: random.new(seed),
+  }
+}
+
+// For each model in the crate, the phones that it can trade parts with or competes with for them.
+fn relatives_by_model(crate: Crate) -> Map<Text, List<Size>> {
+  var relatives = Map<Text, List<Size>>()
+  for phone in crate.phones {
+    _ = relatives.get_or_insert_by(phone.model.name, () => {
+      positions_where(crate.phones, other => are_related(phone.model, other.model))
+    })
+  }
+
+  relatives
+}
+
+fn are_related(a: Model, b: Model) -> Bool {
+  a.name == b.name
+    or a.accepts.has_any(b.accepts)
+    or a.parts.any((part, _) => a.is_fitted_by(part, b.name) or b.is_fitted_by(part, a.name))
+}
+
+data Round { drawn: List<Size>, tactics: Tactics, allowed_loss: F64 }
+
+fn Search.draw_round(edit self, countdown: Countdown) -> Round {
+  phones = @draft.crate.phones
+  model = phones[@rng.below(phones.size)].model
+  family = @relatives[model.name]
+  related = List.filled_by(@rng.between(1, max_drawn), _ => family[@rng.below(family.size)])
+  rivals = @rationing.rivals(edit @rng)
+  tactics = @rationing.tactics(countdown, edit @rng)
+  allowed_loss = draw_allowed_loss(model.price, tactics.heat(), countdown, edit @rng)
+  Round { drawn: related + rivals, tactics, allowed_loss }
+}
+
+// The round is undone if it loses more than it's allowed to.
+fn Search.replan(edit self, round: Round) {
+  before = mark_of(@draft)
+
+  // A donor is either freed, by canceling the repairs that use it, or offers what it has left.
+  var group = List<Size>()
+  for phone in round.drawn {
+    _ = group.push_unique(phone)
+    if @rng.chance(0.5) {
+      for receiver in @draft.receivers(phone) { _ = group.push_unique(receiver) }
+    }
+  }
+
+  canceled = cancel_all(edit @draft, group)
+  for donor in donors_of(canceled) { _ = group.push_unique(donor) }
+
+  @rng.shuffle(edit group)
+  repaired = group.filter(phone => @try_repair(phone, group, round.tactics))
+  if gain_since(before, @draft, round.tactics.on_round) < -round.allowed_loss {
+    undo(edit @draft, repaired, canceled)
+  }
+
+  @rationing.end_round(@draft, group)
+}
+
+fn Search.try_repair(edit self, phone: Size, donors: [Size], tactics: Tactics) -> Bool {
+  if @rng.chance(detour_chance) { return false }
+
+  before = mark_of(@draft)
+  if not @draft.repair(phone, (now, need) => pick_source(now, need, donors, tactics, edit @rng)) {
+    return false
+  }
+
+  pays = gain_since(before, @draft, tactics.on_repairs) > 0.0
+  if pays { @rationing.note_demand(@draft) }
+
+  // A repair that loses money may still be worth it, if others use the donor that it opens.
+  if (pays or is_detour(tactics, edit @rng)) and @draft.is_within_limits() { return true }
+  _ = @draft.cancel(phone)
+  false
+}
+
+fn is_detour(tactics: Tactics, edit rng: Rng) -> Bool {
+  rng.chance(tactics.detour_chance(usual: detour_chance))
+}
+
+// Returns the cheapest source, apart from detours.
+fn pick_source(
+  draft: Draft,
+  need: Need,
+  donors: [Size],
+  tactics: Tactics,
+  edit rng: Rng,
+) -> Source? {
+  sources = donors.map(donor => Source.donor(donor))
+    + draft.fitting_spares(need).map(spare => Source.spare(spare))
+  offers: List<(Source, F64)> = sources.filter_map(source => {
+    cost = try draft.cost(need, source)
+    (source, F64(draft.expense(cost)) + tactics.on_parts.on(cost))
+  })
+
+  (source, _) = try if is_detour(tactics, edit rng) {
+    rng.choice(offers)
+  } else {
+    offers.min_by(((_, cost)) => cost)
+  }
+
+  source
+}
+
+// Where a draft stood before a change.
+data Mark { profit: i128, used: Cost }
+
+fn mark_of(draft: Draft) -> Mark { Mark { profit: draft.profit, used: draft.used } }
+
+fn gain_since(before: Mark, draft: Draft, premiums: Premiums) -> F64 {
+  extra = Cost {
+    minutes: draft.used.minutes - before.used.minutes,
+    spares: draft.used.spares - before.used.spares,
+  }
+
+  F64(draft.profit - before.profit) - premiums.on(extra)
 }
 
 // A round may keep a loss that comes with a gain, and no later round may draw those phones again.
@@ -78,71 +198,6 @@ fn cancel_if_losing(edit draft: Draft, phones: [Size]) {
   if draft.profit <= profit_before { undo(edit draft, sold, canceled) }
 }
 
-// For each model in the crate, the phones that it can trade parts with or competes with for them.
-fn relatives_by_model(crate: Crate) -> Map<Text, List<Size>> {
-  var relatives = Map<Text, List<Size>>()
-  for phone in crate.phones {
-    _ = relatives.get_or_insert_by(phone.model.name, () => {
-      positions_where(crate.phones, other => are_related(phone.model, other.model))
-    })
-  }
-
-  relatives
-}
-
-fn are_related(a: Model, b: Model) -> Bool {
-  a.name == b.name
-    or a.accepts.has_any(b.accepts)
-    or a.parts.any((part, _) => a.is_fitted_by(part, b.name) or b.is_fitted_by(part, a.name))
-}
-
-// Where a draft stood before a change.
-data Mark { profit: i128, used: Cost }
-
-fn mark_of(draft: Draft) -> Mark { Mark { profit: draft.profit, used: draft.used } }
-
-fn gain_since(before: Mark, draft: Draft, premiums: Premiums) -> F64 {
-  extra = Cost {
-    minutes: draft.used.minutes - before.used.minutes,
-    spares: draft.used.spares - before.used.spares,
-  }
-
-  F64(draft.profit - before.profit) - premiums.on(extra)
-}
-
-// One round. It's undone if it loses more than `allowed_loss`.
-fn replan(
-  edit draft: Draft,
-  drawn: [Size],
-  allowed_loss: F64,
-  tactics: Tactics,
-  edit rationing: Rationing,
-  edit rng: Rng,
-) {
-  before = mark_of(draft)
-
-  // A donor is either freed, by canceling the repairs that use it, or offers what it has left.
-  var group = List<Size>()
-  for phone in drawn {
-    _ = group.push_unique(phone)
-    if rng.chance(0.5) {
-      for receiver in draft.receivers(phone) { _ = group.push_unique(receiver) }
-    }
-  }
-
-  canceled = cancel_all(edit draft, group)
-  for donor in donors_of(canceled) { _ = group.push_unique(donor) }
-
-  rng.shuffle(edit group)
-  repaired =
-    group.filter(phone => try_repair(edit draft, phone, group, tactics, edit rationing, edit rng))
-  if gain_since(before, draft, tactics.on_round) < -allowed_loss {
-    undo(edit draft, repaired, canceled)
-  }
-
-  rationing.end_round(draft, group)
-}
-
 data Repair { phone: Size, sources: List<Source> }
 
 fn cancel_all(edit draft: Draft, phones: [Size]) -> List<Repair> {
@@ -168,56 +223,4 @@ fn undo(edit draft: Draft, repaired: [Size], canceled: [Repair]) {
     is_restored = draft.repair(repair.phone, (_, need) => repair.sources[need.number])
     if not is_restored { panic("a canceled repair's parts are free again") }
   }
-}
-
-fn try_repair(
-  edit draft: Draft,
-  phone: Size,
-  donors: [Size],
-  tactics: Tactics,
-  edit rationing: Rationing,
-  edit rng: Rng,
-) -> Bool {
-  if rng.chance(detour_chance) { return false }
-
-  before = mark_of(draft)
-  if not draft.repair(phone, (now, need) => pick_source(now, need, donors, tactics, edit rng)) {
-    return false
-  }
-
-  pays = gain_since(before, draft, tactics.on_repairs) > 0.0
-  if pays { rationing.note_demand(draft) }
-
-  // A repair that loses money may still be worth it, if others use the donor that it opens.
-  if (pays or is_detour(tactics, edit rng)) and draft.is_within_limits() { return true }
-  _ = draft.cancel(phone)
-  false
-}
-
-fn is_detour(tactics: Tactics, edit rng: Rng) -> Bool {
-  rng.chance(tactics.detour_chance(usual: detour_chance))
-}
-
-// Returns the cheapest source, apart from detours.
-fn pick_source(
-  draft: Draft,
-  need: Need,
-  donors: [Size],
-  tactics: Tactics,
-  edit rng: Rng,
-) -> Source? {
-  sources = donors.map(donor => Source.donor(donor))
-    + draft.fitting_spares(need).map(spare => Source.spare(spare))
-  offers: List<(Source, F64)> = sources.filter_map(source => {
-    cost = try draft.cost(need, source)
-    (source, F64(draft.expense(cost)) + tactics.on_parts.on(cost))
-  })
-
-  (source, _) = try if is_detour(tactics, edit rng) {
-    rng.choice(offers)
-  } else {
-    offers.min_by(((_, cost)) => cost)
-  }
-
-  source
 }
