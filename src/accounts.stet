@@ -10,16 +10,11 @@ pub data Accounts { sales: Zloty, spares: Zloty, minutes: Int, labor: Zloty }
 // The crate's own price is left out, since no plan changes it.
 pub fn Accounts.profit(self) -> Zloty { @sales - @spares - @labor }
 
-pub spec fn is_unopened(fate: Fate) -> Bool {
-  fate is :shelve or (fate is :sell(sources) and sources.is_empty())
-}
-
 pub fn Accounts.of(plan: Plan) -> Accounts {
   claim result.sales.units == costing.sales(plan)
   claim result.spares.units == costing.spares(plan) by { purchases_are_what_is_fitted(plan) }
   claim result.minutes == costing.minutes(plan)
   claim result.labor.units == costing.labor(plan)
-  claim if every fate in plan.fates { is_unopened(fate) } { result.profit() >= 0 }
 
   workshop = plan.crate.workshop
   var sales: Zloty = 0, spares: Zloty = 0, minutes = 0

@@ -21,9 +21,7 @@ pub type Choice {
   pub readonly chosen: CostedPlan,
   pub readonly limits: Limits,
 }
-  claim @chosen.accounts.profit() >= @former.accounts.profit()
-  claim @chosen.accounts.sales >= @chosen.accounts.spares + @chosen.accounts.labor
-  // The same goes for what the plans really earn, whatever their accounts say.
+  // The accounts agree, by the claims of CostedPlan.
   claim costing.profit(@chosen.plan) >= max(costing.profit(@former.plan), 0)
   claim costing.is_within(@former.plan, @limits) and costing.is_within(@chosen.plan, @limits)
 
