@@ -6,76 +6,51 @@ read, and asks the old module directly what fits and which donors it would choos
 """
 
 import json
-import os
 import random
 import re
-import subprocess
 import sys
 from fractions import Fraction
 from pathlib import Path
 
 sys.dont_write_bytecode = True
 import old_plan
+import program
 from bench import Bench
-from shop import ROOT, Limits, Shop, random_crate, refurb
-
-REPORT = re.compile(
-    r"(?P<instructions>.*?)(?:^LIMITS\n(?P<limits>.+)\n)?"
-    r"^PROFIT +Old plan +Chosen plan\n(?P<table>.*?)\n\n(?P<verdict>[^\n]*)\n"
-    r"(?:\nLEFT OUT OF THE OLD PLAN, FOR LACK OF A PART\n  (?P<dropped>[^\n]+)\n)?"
-    r"(?:\nLEFT OUT OF THE OLD PLAN, FOR LACK OF TIME OR CASH\n  (?P<over_limit>[^\n]+)\n)?",
-    re.DOTALL | re.MULTILINE,
-)
-
-
-def read_sections(instructions):
-    sections = {}
-    for section in instructions.split("\n\n")[:-1]:
-        title, *entries = re.split(r"\n  (?! )", section)
-        assert entries and title not in sections, title
-        sections[title] = [entry.split("\n    ") for entry in entries]
-    return sections
-
-
-def read_columns(table):
-    rows = [line.strip().rsplit(maxsplit=2) for line in table.splitlines()]
-    return [{row[0]: Fraction(row[column]) for row in rows} for column in (1, 2)]
+from shop import EXAMPLE_WORKSHOP, ROOT, Limits, Shop, random_crate, refurb
 
 
 def follow(workshop_file, crate_file, *options, limits=Limits(), kept=()):
     """Returns the old plan's profit and the chosen one's."""
-    command = [os.environ["PROGRAM"], *options, *limits.options(), workshop_file, crate_file]
-    command += [f"--keep={phone}" for phone in kept]
-    text = subprocess.check_output(command, encoding="utf-8")
+    arguments = [*options, *limits.options(), workshop_file, crate_file]
+    arguments += [f"--keep={phone}" for phone in kept]
+    printout = program.plan(*arguments)
     rest = Path("rest.csv")
     rest.unlink(missing_ok=True)
-    again = subprocess.check_output([*command, "--rest", rest], encoding="utf-8")
-    assert text == again, "two runs differ"
+    assert program.plan(*arguments, "--rest", rest).text == printout.text, "two runs differ"
 
     shop = Shop(workshop_file, crate_file, kept)
-    report = REPORT.fullmatch(text)
-    old_column, chosen_column = read_columns(report["table"])
+    old_column, chosen_column = printout.old_column, printout.chosen_column
     bench = Bench(shop)
-    tally = bench.follow(read_sections(report["instructions"]))
+    tally = bench.follow(printout.sections)
     followed = shop.column(tally)
     assert chosen_column == followed, (chosen_column, followed)
     assert rest.read_bytes().decode() == bench.stocktaking(), "what's carried isn't what's left"
 
     old_tally, dropped, over_limit = old_plan.replay(shop, limits)
     assert old_column == shop.column(old_tally), (old_column, shop.column(old_tally))
-    assert (report["dropped"] or "") == ", ".join(dropped), (report["dropped"], dropped)
-    assert (report["over_limit"] or "") == ", ".join(over_limit), (report["over_limit"], over_limit)
+    assert printout.lacking_a_part == dropped, (printout.lacking_a_part, dropped)
+    assert printout.lacking_time_or_cash == over_limit, (printout.lacking_time_or_cash, over_limit)
 
     assert limits.allow(tally) and limits.allow(old_tally), (limits, tally, old_tally)
-    assert (report["limits"] or "") == limits.lines(tally), report["limits"]
+    assert printout.limits == limits.lines(tally), printout.limits
 
-    old, chosen = old_column["Profit (zł)"], chosen_column["Profit (zł)"]
+    old, chosen = printout.old_profit, printout.chosen_profit
     assert chosen >= max(old, 0), (old, chosen)
     if chosen > old:
-        gain = re.fullmatch(r"The chosen plan earns (\S+) zł more\.", report["verdict"])[1]
-        assert Fraction(gain) == chosen - old, report["verdict"]
+        gain = re.fullmatch(r"The chosen plan earns (\S+) zł more\.", printout.verdict)[1]
+        assert Fraction(gain) == chosen - old, printout.verdict
     else:
-        assert report["verdict"] == "The search found nothing better, so the old plan is kept."
+        assert printout.verdict == "The search found nothing better, so the old plan is kept."
         assert chosen_column == old_column, (chosen_column, old_column)
     return old, chosen
 
@@ -124,9 +99,10 @@ def random_kept(size, rng):
     return [f"P{number}" for number in rng.choices(range(size), k=rng.randint(1, size))]
 
 
-assert "--keep ID" in subprocess.check_output([os.environ["PROGRAM"], "--help"], encoding="utf-8")
+usage = program.run("--help")
+assert usage.returncode == 0 and "--keep ID" in usage.stdout
 
-example = ROOT / "examples/workshop.json"
+example = EXAMPLE_WORKSHOP
 assert follow(example, ROOT / "examples/crate.csv") == (Fraction("1392.49"), Fraction("2037.99"))
 
 # With no rounds, the instructions are usually the old plan's, so those get followed too.

@@ -1,15 +1,16 @@
 #!/usr/bin/env python3
 """Gives the built program 100,000 phones, half of which the old plan drops at first."""
 
-import os
-import subprocess
 import sys
+from fractions import Fraction
 from pathlib import Path
 
 sys.dont_write_bytecode = True
-from shop import ROOT
+import program
+from shop import EXAMPLE_WORKSHOP
 
 PAIRS = 50_000
+PROFIT_OF_A_PAIR = Fraction("838.50")
 
 # Each B needs a second try, which looks for parts among all of the donors that are open by then.
 # None has them left, so searching those one by one would take minutes.
@@ -17,29 +18,23 @@ PAIRS = 50_000
 rows = [f"A{n},Orzel X,back\n" for n in range(PAIRS)]
 rows += [f"B{n},Orzel X,battery+coil\n" for n in range(PAIRS)]
 Path("large.csv").write_text("id,model,broken\n" + "".join(rows))
-workshop = (ROOT / "examples/workshop.json").read_text()
+workshop = EXAMPLE_WORKSHOP.read_text()
 Path("endless_coils.json").write_text(workshop.replace(', "stock": 2', ""))
 
-command = [os.environ["PROGRAM"], "--rounds", "0", "endless_coils.json", "large.csv"]
-text = subprocess.check_output(command, encoding="utf-8", timeout=30)
-old_profit = text.split("Profit (zł)")[1].split()[0]
-assert old_profit == f"{PAIRS * 838.5:.2f}", old_profit
-assert "LEFT OUT" not in text
+arguments = ["--rounds", "0", "endless_coils.json", "large.csv"]
+plan = program.plan(*arguments, timeout=30)
+assert plan.old_profit == PAIRS * PROFIT_OF_A_PAIR, plan.old_profit
+assert not plan.lacking_a_part and not plan.lacking_time_or_cash
 
 # With a fifth of the donors kept, the old plan has no battery for their B's.
 kept = PAIRS // 5
-keeps = [f"--keep=A{n}" for n in range(kept)]
-text = subprocess.check_output(command + keeps, encoding="utf-8", timeout=60)
-old_profit = text.split("Profit (zł)")[1].split()[0]
-assert old_profit == f"{(PAIRS - kept) * 838.5:.2f}", old_profit
-assert text.count(", keep whole\n") == kept
-assert len(text.split("FOR LACK OF A PART")[1].split(",")) == kept
+plan = program.plan(*arguments, *(f"--keep=A{n}" for n in range(kept)), timeout=60)
+assert plan.old_profit == (PAIRS - kept) * PROFIT_OF_A_PAIR, plan.old_profit
+assert plan.text.count(", keep whole\n") == kept
+assert len(plan.lacking_a_part) == kept and not plan.lacking_time_or_cash
 
 # With time for two fifths of them, each of the rest is undone on its last attempt.
 fitting = PAIRS * 2 // 5
-command.append(f"--minutes={fitting * 150}")
-text = subprocess.check_output(command, encoding="utf-8", timeout=60)
-old_profit = text.split("Profit (zł)")[1].split()[0]
-assert old_profit == f"{fitting * 838.5:.2f}", old_profit
-assert "FOR LACK OF A PART" not in text
-assert len(text.split("FOR LACK OF TIME OR CASH")[1].split(",")) == PAIRS - fitting
+plan = program.plan(*arguments, f"--minutes={fitting * 150}", timeout=60)
+assert plan.old_profit == fitting * PROFIT_OF_A_PAIR, plan.old_profit
+assert len(plan.lacking_time_or_cash) == PAIRS - fitting and not plan.lacking_a_part

@@ -13,6 +13,8 @@ ROOT = Path(__file__).resolve().parent.parent
 sys.path.insert(0, str(ROOT / "legacy"))
 import refurb
 
+EXAMPLE_WORKSHOP = ROOT / "examples/workshop.json"
+
 
 @dataclass
 class Tally:
