@@ -6,7 +6,8 @@ from pathlib import Path
 
 sys.dont_write_bytecode = True
 import program
-from shop import EXAMPLE_WORKSHOP, random_crate
+from drawing import random_crate
+from shop import EXAMPLE_WORKSHOP
 
 ARGUMENTS = [EXAMPLE_WORKSHOP, "--rounds", "0"]
 

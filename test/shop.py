@@ -3,7 +3,6 @@
 import csv
 import json
 import math
-import random
 import sys
 from dataclasses import dataclass
 from fractions import Fraction
@@ -114,14 +113,3 @@ class Shop:
             "Labor (zł)": labor,
             "Profit (zł)": tally.sales - tally.spares - labor,
         }
-
-
-def random_crate(size, rng=None, models=tuple(refurb.PRICES)):
-    rng = rng or random.Random(size)
-    lines = ["id,model,broken"]
-    for number in range(size):
-        model = rng.choice(models)
-        broken = [part for part in refurb.required_parts(model) if rng.random() < 0.3]
-        lines.append(f"P{number},{model},{'+'.join(broken)}")
-    Path("crate.csv").write_text("\n".join(lines))
-    return Path("crate.csv")

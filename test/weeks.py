@@ -7,7 +7,8 @@ from pathlib import Path
 
 sys.dont_write_bytecode = True
 import program
-from shop import EXAMPLE_WORKSHOP, random_crate
+from drawing import random_crate
+from shop import EXAMPLE_WORKSHOP
 
 WEEK = [EXAMPLE_WORKSHOP, "--minutes", "2400"]
 
