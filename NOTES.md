@@ -43,8 +43,9 @@ These are the ones that neither SPEC.md nor README.md gives.
   part gets it. Then each dropped one gets a second try, in the same order. A first try is one attempt,
   from the outside in. A second try is one from the outside in and, if that fails, one from the inside
   out. A phone that's already sold or stripped gets no attempt. A finished repair stays, even at a loss.
-- **Parts.** An attempt finds its parts one at a time, as if there were no limits. Each comes from the
-  first of these that can give it, so of two parts that clash in a donor, the earlier gets that donor:
+- **Parts.** An attempt finds its parts one at a time, as if there were no limits, going by the order
+  in which the workshop file lists them for the phone that's repaired. So of two that clash in a donor,
+  the one that's sought first gets that donor. Each comes from the first of these that can give it:
   1. the donor that's named for that part, unless it's kept, which the old module isn't told;
   2. on a second try, the first open donor in the crate's order, which is one that gives a part to a
      finished repair, or has given one earlier in this attempt;
